@@ -1,0 +1,17 @@
+// These tests break each rule in `State.rules` on purpose. The routes never do, so nothing else
+// would notice if a rule were weakened or removed.
+
+// Returns the name of the rule that stops `user_id` from making this edit, if any does.
+fn broken_rule(before: State, user_id: Str, make_edit: fn(edit State)) -> Text? {
+  role = if user_id == "admin" { admin_role } else { 0 }
+  var after = copy before, tx = saved_state.fake_tx(user_id, Moment.epoch(), role)
+  make_edit(edit after)
+  saved_state.run_rules(before, after, edit tx)
+  tx.broken_rule.map(rule => "{rule.text()}")
+}
+
+test "only the administrator appoints people" {
+  expect broken_rule(State {}, "admin", state => state.roles.put("bo", :clerk)) is none
+  expect broken_rule(State {}, "bo", state => state.roles.put("bo", :clerk))
+    == "only the administrator appoints people"
+}
