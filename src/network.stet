@@ -1,0 +1,84 @@
+// A road map that has been checked and numbered, so that a trip looks up no names.
+import unicode
+import ./road_map { Arrow, Direction, Distance, Position, Road, RoadEnd, RoadMap }
+import ./names { Name }
+
+// One direction of a road. It ends at `junction`, where the driver faces `heading`.
+pub data Approach { position: Position, junction: Size, heading: Direction, miles: Distance }
+
+// A way out of a junction, which puts the driver on `approach`.
+pub data Exit { direction: Direction, approach: Size }
+
+pub type Network {
+  pub readonly approaches: List<Approach> = [],
+  pub readonly exits: List<List<Exit>> = [],  // by junction
+  approach_numbers: Map<Position, Size> = Map(),
+  junction_numbers: Map<Text, Size> = Map(),
+  place_junctions: Map<Text, Size> = Map(),  // by `place_key`
+}
+
+// Each holds the name of the road or the place that's at fault.
+pub type BadMap =
+  | circular_road(Text)
+  | shared_direction(Text)
+  | place_off_map(Text)
+  | repeated_place(Text)
+
+// A driver reads "MILLBROOK" and "Millbrook" as the same place.
+pub fn place_key(place: Str) -> Text { unicode.name_key(place) }
+
+pub fn Network.of(map: RoadMap) -> Network {
+  var network = Network {}
+  for name, road in map.roads {
+    if road.from.junction == road.to.junction { fail BadMap.circular_road(name) }
+    network.add_approach(name, road.miles, road.from, road.to)
+    network.add_approach(name, road.miles, road.to, road.from)
+  }
+
+  for place, junction in map.places {
+    key = place_key(place)
+    if network.place_junctions.has(key) { fail BadMap.repeated_place(place) }
+    network.place_junctions[key] =
+      network.junction_numbers.get(junction) else fail BadMap.place_off_map(place)
+  }
+
+  network
+}
+
+fn Network.add_approach(edit self, road: Name, miles: Distance, from: RoadEnd, to: RoadEnd) {
+  start = @number_junction(from.junction)
+  junction = @number_junction(to.junction)
+  if @exits[start].any(exit => exit.direction == from.leaves) { fail BadMap.shared_direction(road) }
+
+  position = Position { road, junction: to.junction }
+  @exits[start].push(Exit { direction: from.leaves, approach: @approaches.size })
+  @approach_numbers[position] = @approaches.size
+  @approaches.push(Approach { position, junction, heading: to.leaves.opposite(), miles })
+}
+
+fn Network.number_junction(edit self, name: Str) -> Size {
+  if @junction_numbers.get(name) is some(known) { return known }
+  number = @exits.size
+  @junction_numbers[name] = number
+  @exits.push([])
+  number
+}
+
+pub fn Network.approach_at(self, position: Position) -> Size? { @approach_numbers.get(position) }
+
+pub fn Network.junction_of(self, place: Str) -> Size? { @place_junctions.get(place_key(place)) }
+
+// Returns the approach that a driver is on after obeying `arrow` at the end of `approach`, or none
+// if no road goes that way.
+pub fn Network.turn(self, approach: Size, arrow: Arrow) -> Size? {
+  Approach { junction, heading, .. } = try @approaches.get(approach)
+  exits = try @exits.get(junction)
+
+  // Where just two roads meet there's no choice to make, so going straight follows the bend.
+  if arrow is :ahead and exits.size == 2 {
+    return exits.first_where(exit => exit.direction != heading.opposite())?.approach
+  }
+
+  direction = heading.turned(arrow)
+  exits.first_where(exit => exit.direction == direction)?.approach
+}
