@@ -14,3 +14,16 @@ test "only the administrator appoints people" with scenarios {
     expect admin.put("/roles/cleo", official).status() == 204
   })
 }
+
+test "the administrator lists roles, and someone who's dismissed loses access" with scenarios {
+  shop.with_shop(people => {
+    admin = shop.log_in("admin")
+    expect people.clerk.delete("/roles/oscar").status() == 403
+    expect admin.delete("/roles/oscar").status() == 204
+    expect people.oak.get("/map").status() == 403
+
+    roles = admin.get("/roles")
+    expect roles.text_at("cleo.role") == "clerk" and roles.text_at("ellen.township") == "Elm"
+    expect not roles.contains("oscar")
+  })
+}

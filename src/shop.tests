@@ -1,6 +1,7 @@
 // Helpers for the tests that run the real server on a simulated network, disk and clock.
 import json
 import server/scenarios { TestClient, anonymous, as_user }
+import ./county
 import ./main
 import ./state { Official, Role }
 
@@ -21,4 +22,21 @@ pub fn appoint(name: Str, role: Role) -> TestClient {
   client = sign_up(name)
   expect log_in("admin").put("/roles/{name}", json.encode(role)).status() == 204
   client
+}
+
+// A clerk, and an official of each of the county's townships.
+pub data People { clerk: TestClient, elm: TestClient, oak: TestClient }
+
+// Runs the scene on a server that has the county's map, and no signs.
+pub fn with_shop(scene: fn(People)) {
+  with_server(() => {
+    people = People {
+      clerk: appoint("cleo", :clerk),
+      elm: appoint("ellen", :official(Official { township: "Elm" })),
+      oak: appoint("oscar", :official(Official { township: "Oak" })),
+    }
+
+    expect people.clerk.put("/map", json.encode(county.map())).status() == 204
+    scene(people)
+  })
 }
