@@ -10,7 +10,8 @@
 //           s
 import ./names { Name }
 import ./network { Network }
-import ./road_map { Direction, Distance, Position, Road, RoadEnd, RoadMap }
+import ./sign { Line, Sign }
+import ./road_map { Arrow, Direction, Distance, Position, Road, RoadEnd, RoadMap }
 
 pub fn road(from: Name, to: Name, leaves: Direction, miles: Distance) -> (Name, Road) {
   straight = Road {
@@ -53,3 +54,11 @@ pub fn at(position: Str) -> Position {
 pub fn approach(position: Str) -> Size {
   roads().approach_at(at(position)) else panic("that isn't in the county")
 }
+
+pub fn sign(position: Str, place: Name, arrow: Arrow, miles: Distance) -> Sign {
+  Sign { position: at(position), lines: [Line { place, arrow, miles }] }
+}
+
+// These two lead from Ashby to Millbrook by way of d. The first is in Elm, and the second in Oak.
+pub const first_turn: Sign = sign("ab>b", "Millbrook", :left, 6)
+pub const second_turn: Sign = sign("de>e", "Millbrook", :left, 1)

@@ -1,6 +1,6 @@
 // A road map that has been checked and numbered, so that a trip looks up no names.
 import unicode
-import ./road_map { Arrow, Direction, Distance, Position, Road, RoadEnd, RoadMap }
+import ./road_map { Arrow, Direction, Distance, Miles, Position, Road, RoadEnd, RoadMap }
 import ./names { Name }
 
 // One direction of a road. It ends at `junction`, where the driver faces `heading`.
@@ -81,4 +81,22 @@ pub fn Network.turn(self, approach: Size, arrow: Arrow) -> Size? {
 
   direction = heading.turned(arrow)
   exits.first_where(exit => exit.direction == direction)?.approach
+}
+
+pub fn Network.length(self, route: [Size]) -> Miles {
+  claim result.units == @hundredths(route)
+
+  var total: Miles = 0
+  for done, approach in route {
+    invariant total.units == @hundredths(route[..done])
+
+    total += @approaches[approach].miles
+  }
+
+  total
+}
+
+// A route's length in hundredths of a mile.
+pub spec fn Network.hundredths(self, route: [Size]) -> Int {
+  route.sum(approach => @approaches.get(approach)?.miles.units else 0)
 }

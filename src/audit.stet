@@ -1,0 +1,117 @@
+// Checks every line of every sign against the roads and the other signs.
+import ./names { Name }
+import ./network { Network, place_key }
+import ./road_map { Miles, Position }
+import ./sign { Line, Sign }
+import ./trip { Guide, Pointer }
+
+// The nearest whole mile is always close enough.
+const tolerance: Miles = 0.5
+
+pub type Fault =
+  | off_map
+  | unknown_place
+  | already_there
+  | stranded
+  | no_road
+  | looped
+  | named_twice
+  | distance_increases
+  | wrong_miles
+
+// What's wrong with one line, and where a driver finds that out. `actual_miles` is for
+// :wrong_miles.
+pub data Finding { fault: Fault, at: Position, actual_miles: Miles? = none }
+
+pub data Problem { sign_id: Text, place: Name, finding: Finding }
+
+// Roads with signs on them, as they are or as they would be after a change.
+pub type Layout {
+  pub readonly network: Network,
+  pub readonly signs: Map<Text, Sign>,  // by id
+  guides: Map<Text, Guide>,  // by `place_key`, for each place on the map that a sign names
+}
+
+pub fn Layout.new(take network: Network, take signs: Map<Text, Sign>) -> Layout {
+  var guides = Map<Text, Guide>()
+  for _, sign in signs {
+    approach = network.approach_at(sign.position) else continue
+    for line in sign.lines {
+      goal = network.junction_of(line.place) else continue
+      edit guide = guides.get_or_insert(place_key(line.place), Guide { goal })
+      guide.post(approach, Pointer { arrow: line.arrow, miles: line.miles })
+    }
+  }
+
+  Layout { network, signs, guides }
+}
+
+pub fn Layout.guide_to(self, place: Str) -> read Guide? { @guides.get(place_key(place)) }
+
+pub fn Layout.problems(self) -> List<Problem> {
+  // No bad line goes unreported.
+  claim every id, sign in @signs {
+    every line in sign.lines {
+      if @check(sign.position, line) is some(finding) {
+        result.has(Problem { sign_id: id, place: line.place, finding })
+      }
+    }
+  }
+
+  var problems = List<Problem>()
+  for sign_id, sign in @signs {
+    for line in sign.lines {
+      finding = @check(sign.position, line) else continue
+      problems.push(Problem { sign_id, place: line.place, finding })
+    }
+  }
+
+  problems
+}
+
+fn Layout.check(self, position: Position, line: Line) -> Finding? {
+  // A line that passes leads to its place, and is within half a mile of the distance driven.
+  claim if result is none {
+    any route: List<Size> {
+      @is_trip(position, line.place, route)
+        and -50 <= line.miles.units - @network.hundredths(route[1..]) <= 50
+    }
+  }
+
+  claim if result?.fault == :wrong_miles {
+    any route: List<Size> { @is_trip(position, line.place, route) }
+  }
+
+  start = @network.approach_at(position) else return Finding { fault: :off_map, at: position }
+  guide = @guide_to(line.place) else return Finding { fault: :unknown_place, at: position }
+  if @network.approaches[start].junction == guide.goal {
+    return Finding { fault: :already_there, at: position }
+  }
+
+  driven = trip.follow(@network, guide, start)
+  if fault_of(driven.end) is some(fault) {
+    return Finding { fault, at: @network.approaches[driven.route[driven.route.size - 1]].position }
+  }
+
+  prove @is_trip(position, line.place, driven.route)
+
+  // The sign is at the end of the first approach, so the distance starts with the second.
+  actual_miles = @network.length(driven.route[1..])
+  if (line.miles - actual_miles).abs() <= tolerance { return none }
+  Finding { fault: :wrong_miles, at: position, actual_miles }
+}
+
+table fault_of(end: trip.End) -> Fault? {
+  :arrived            => none
+  :stranded           => :stranded
+  :no_road            => :no_road
+  :looped             => :looped
+  :named_twice        => :named_twice
+  :distance_increases => :distance_increases
+}
+
+spec fn Layout.is_trip(self, from: Position, place: Str, route: [Size]) -> Bool {
+  @guide_to(place) is some(guide)
+    and trip.leads_there(@network, guide, route)
+    and @network.approach_at(from) == route[0]
+}
