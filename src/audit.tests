@@ -2,9 +2,7 @@ import ./county { at, first_turn, second_turn }
 
 // Returns what's wrong with the first of these signs.
 fn finding(signs: [Sign]) -> Finding? {
-  var by_id = Map<Text, Sign>()
-  for number, posted in signs { by_id["{number}"] = posted }
-  Layout(county.roads(), by_id).problems().first_where(problem => problem.sign_id == "0")?.finding
+  county.layout(signs).problems().first_where(problem => problem.sign_id == "0")?.finding
 }
 
 test "the mileage has to be within half a mile of the trip" {

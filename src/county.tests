@@ -8,6 +8,7 @@
 //   a - 1 - b ---- 3 ----- c ---- 1 ---- h
 //   Ashby   | 1
 //           s
+import ./audit { Layout }
 import ./names { Name }
 import ./network { Network }
 import ./sign { Line, Sign }
@@ -62,3 +63,10 @@ pub fn sign(position: Str, place: Name, arrow: Arrow, miles: Distance) -> Sign {
 // These two lead from Ashby to Millbrook by way of d. The first is in Elm, and the second in Oak.
 pub const first_turn: Sign = sign("ab>b", "Millbrook", :left, 6)
 pub const second_turn: Sign = sign("de>e", "Millbrook", :left, 1)
+
+// The county with these signs, whose ids are "0", "1" and so on.
+pub fn layout(signs: [Sign]) -> Layout {
+  var by_id = Map<Text, Sign>()
+  for number, posted in signs { by_id["{number}"] = posted }
+  Layout(roads(), by_id)
+}

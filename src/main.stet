@@ -10,11 +10,13 @@ import server/members
 import server/saved_state
 import ./accounts
 import ./map_routes
+import ./sign_routes
 import ./state { admin_role, database }
 
 fn add_routes(edit router: http.Router<Text>) {
   accounts.add_routes(edit router)
   map_routes.add_routes(edit router)
+  sign_routes.add_routes(edit router)
   router.health("/healthz", () => true)
 }
 

@@ -3,6 +3,7 @@ import json
 import server/scenarios { TestClient, anonymous, as_user }
 import ./county
 import ./main
+import ./sign { Sign }
 import ./state { Official, Role }
 
 pub fn with_server(scene: fn()) {
@@ -39,4 +40,9 @@ pub fn with_shop(scene: fn(People)) {
     expect people.clerk.put("/map", json.encode(county.map())).status() == 204
     scene(people)
   })
+}
+
+// Records an existing sign, and returns its id.
+pub fn People.record(self, existing: Sign) -> Text {
+  @clerk.post("/signs", json.encode(existing)).text_at("id")
 }

@@ -1,9 +1,13 @@
 // The stored data, and the rules that every change to it has to follow.
+import error
 import json { Json }
 import server/saved_state { Tx }
 import server/store
+import ./audit { Layout }
 import ./names { Name }
-import ./road_map { Road, RoadMap }
+import ./network { Network }
+import ./road_map { Position, Road, RoadMap }
+import ./sign { Sign }
 
 // The administrator's role in server/members. It lets them appoint people, and nothing else.
 pub const admin_role = 1
@@ -14,10 +18,15 @@ pub Official is Json
 pub type Role = clerk | official(Official)
 pub Role is Json { tag = :member("role") }
 
+// A sign that drivers see. `order_id` is the order that released it, or none if it was only
+// recorded.
+pub data Standing { sign: Sign, order_id: Text? = none }
+
 pub type State {
   pub roles: store.Table<Text, Role> = store.Table(),  // by member id
   pub roads: store.Table<Name, Road> = store.Table(),
   pub places: store.Table<Name, Name> = store.Table(),  // the junction that each is at
+  pub signs: store.Table<Text, Standing> = store.Table(),
 }
 
 pub State is store.Tables
@@ -35,12 +44,33 @@ pub fn State.replace_map(edit self, map: RoadMap) {
   for place, junction in map.places { @places.put(place, junction) }
 }
 
+// Returns the township that's responsible for this position, or none if it isn't on the map.
+pub fn State.township_at(self, position: Position) -> Name? {
+  road = try @roads.get(position.road)
+  is_at_end = position.junction == road.from.junction or position.junction == road.to.junction
+  if is_at_end { road.township } else { none }
+}
+
+pub fn State.require_on_map(self, position: Position) {
+  error.check(
+    @township_at(position) is not none,
+    "The map has no such road at that junction.",
+    code: "off_map",
+  )
+}
+
+pub fn State.layout(self) -> Layout {
+  roads = Network.of(@road_map()) catch _ { panic("a map is checked before it's saved") }
+  Layout(roads, Map.of(@signs.all().to_list(), ((id, standing)) => (id, standing.sign)))
+}
+
 pub State is saved_state.Stored {
   keeps_members = true
 
   // This runs after every change, whichever route made it. If a rule is broken, nothing is saved.
   fn rules(before: State, after: State, edit tx: Tx) {
-    State { roles, roads, places } = after  // A new table won't compile until it's listed here.
+    // A new table won't compile until it's listed here.
+    State { roles, roads, places, signs } = after
 
     same_roles = roles.all_changes(before.roles, (_, _, _) => false)
     tx.guard_rule("only the administrator appoints people", tx.role >= admin_role or same_roles)
@@ -48,6 +78,17 @@ pub State is saved_state.Stored {
     is_clerk = before.roles.get(tx.user_id) is some(:clerk)
     same_map = roads.all_changes(before.roads, (_, _, _) => false)
       and places.all_changes(before.places, (_, _, _) => false)
-    tx.guard_rule("only a clerk changes the map", is_clerk or same_map)
+    same_signs = signs.all_changes(before.signs, (_, _, _) => false)
+    tx.guard_rule(
+      "only a clerk changes the map or the signs",
+      is_clerk or (same_map and same_signs),
+    )
+
+    // A check follows every sign, so this bounds how long one takes.
+    tx.guard_rule(
+      "the signs are limited",
+      signs.size() <= 2_000,
+      message: "There can be up to 2,000 signs.",
+    )
   }
 }

@@ -1,5 +1,6 @@
 // These tests break each rule in `State.rules` on purpose. The routes never do, so nothing else
 // would notice if a rule were weakened or removed.
+import ./county
 
 // Returns the name of the rule that stops `user_id` from making this edit, if any does.
 fn broken_rule(before: State, user_id: Str, make_edit: fn(edit State)) -> Text? {
@@ -14,4 +15,32 @@ test "only the administrator appoints people" {
   expect broken_rule(State {}, "admin", state => state.roles.put("bo", :clerk)) is none
   expect broken_rule(State {}, "bo", state => state.roles.put("bo", :clerk))
     == "only the administrator appoints people"
+}
+
+// The county, with the clerk cleo, and the officials ellen of Elm and oscar of Oak.
+fn staffed() -> State {
+  var state = State {}
+  state.replace_map(county.map())
+  state.roles.put("cleo", :clerk)
+  state.roles.put("ellen", :official(Official { township: "Elm" }))
+  state.roles.put("oscar", :official(Official { township: "Oak" }))
+  state
+}
+
+fn add_signs(edit state: State, count: Int) {
+  for i in 0..count { state.signs.put("{i}", Standing { sign: county.first_turn }) }
+}
+
+test "only a clerk changes the map or the signs" {
+  rule = "only a clerk changes the map or the signs"
+  expect broken_rule(staffed(), "cleo", state => state.roads.remove("bs")) is none
+  expect broken_rule(staffed(), "ellen", state => state.roads.remove("bs")) == rule
+  expect broken_rule(staffed(), "ellen", state => state.places.remove("Ashby")) == rule
+  expect broken_rule(staffed(), "ellen", state => add_signs(edit state, 1)) == rule
+}
+
+test "the number of signs is limited" {
+  expect broken_rule(staffed(), "cleo", state => add_signs(edit state, 2_000)) is none
+  expect broken_rule(staffed(), "cleo", state => add_signs(edit state, 2_001))
+    == "There can be up to 2,000 signs."
 }
