@@ -10,6 +10,7 @@ import server/members
 import server/saved_state
 import ./accounts
 import ./map_routes
+import ./order_routes
 import ./sign_routes
 import ./state { admin_role, database }
 
@@ -17,6 +18,7 @@ fn add_routes(edit router: http.Router<Text>) {
   accounts.add_routes(edit router)
   map_routes.add_routes(edit router)
   sign_routes.add_routes(edit router)
+  order_routes.add_routes(edit router)
   router.health("/healthz", () => true)
 }
 

@@ -46,3 +46,20 @@ pub fn with_shop(scene: fn(People)) {
 pub fn People.record(self, existing: Sign) -> Text {
   @clerk.post("/signs", json.encode(existing)).text_at("id")
 }
+
+// The paths of an order, and of its items.
+pub data Placed { path: Text, items: List<Text> }
+
+pub fn order_body(made: [Sign], removed: [Text] = []) -> Text {
+  items = made.map(new => json.object().put("make", new).finish())
+    + removed.map(id => json.object().put("remove", id).finish())
+  `{"title":"To Millbrook","items":[` + items.join(",") + "]}"
+}
+
+pub fn People.place_order(self, made: [Sign], removed: [Text] = []) -> Placed {
+  reply = @clerk.post("/orders", order_body(made, removed))
+  path = "/orders/{reply.text_at("id")}"
+  items =
+    List.filled_by(made.size + removed.size, i => "{path}/items/{reply.text_at("items.{i}.id")}")
+  Placed { path, items }
+}

@@ -6,6 +6,7 @@ import server/store
 import ./audit { Layout }
 import ./names { Name }
 import ./network { Network }
+import ./order { Item, Order }
 import ./road_map { Position, Road, RoadMap }
 import ./sign { Sign }
 
@@ -27,6 +28,8 @@ pub type State {
   pub roads: store.Table<Name, Road> = store.Table(),
   pub places: store.Table<Name, Name> = store.Table(),  // the junction that each is at
   pub signs: store.Table<Text, Standing> = store.Table(),
+  pub orders: store.Table<Text, Order> = store.Table(),
+  pub items: store.Table<(Text, Text), Item> = store.Table(),  // by order id and item id
 }
 
 pub State is store.Tables
@@ -64,13 +67,26 @@ pub fn State.layout(self) -> Layout {
   Layout(roads, Map.of(@signs.all().to_list(), ((id, standing)) => (id, standing.sign)))
 }
 
+// Returns an order's items with their ids, oldest first.
+pub fn State.items_of(self, order_id: Str) -> List<(Text, Item)> {
+  @items.all().under(order_id).to_list().map((((_, item_id), item)) => (item_id, item))
+}
+
+pub fn State.require_open(self, order_id: Str) { _ = error.found(@orders.get(order_id)) }
+
+// Returns an item that can still be changed.
+pub fn State.open_item(self, order_id: Str, item_id: Str) -> Item {
+  @require_open(order_id)
+  error.found(@items.get((order_id, item_id)))
+}
+
 pub State is saved_state.Stored {
   keeps_members = true
 
   // This runs after every change, whichever route made it. If a rule is broken, nothing is saved.
   fn rules(before: State, after: State, edit tx: Tx) {
     // A new table won't compile until it's listed here.
-    State { roles, roads, places, signs } = after
+    State { roles, roads, places, signs, orders: _, items: _ } = after
 
     same_roles = roles.all_changes(before.roles, (_, _, _) => false)
     tx.guard_rule("only the administrator appoints people", tx.role >= admin_role or same_roles)

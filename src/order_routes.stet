@@ -1,0 +1,141 @@
+// Taking orders, and correcting their proofs.
+import error
+import json { Json }
+import server/http { Created, Reply, Request, Response }
+import server/saved_state { Tx }
+import server/verbs { Verbs }
+import ./access { Appointed }
+import ./names { Name }
+import ./order { Item, Order }
+import ./order_views { ItemView, OrderView }
+import ./paging { Paging }
+import ./sign { Sign }
+import ./state { database, State }
+
+const max_items = 200
+
+pub fn add_routes(edit router: http.Router<Text>) {
+  router.read("GET /orders", list)
+  router.read("GET /orders/:order_id", show)
+  router.write("DELETE /orders/:order_id", cancel)
+  router.write("DELETE /orders/:order_id/items/:item_id", drop_item)
+
+  router.with(http.Options { max_body: 2 << 20 }, group => {
+    // allow(mass-assignment): a clerk describes the whole sign.
+    group.write("POST /orders", create)
+  })
+
+  // allow(mass-assignment): a clerk describes the whole sign.
+  router.write("POST /orders/:order_id/items", add_item)
+
+  // allow(mass-assignment): a clerk describes the whole sign.
+  router.write("PUT /orders/:order_id/items/:item_id", correct_item)
+}
+
+data OrderPage is Json { orders: List<OrderView>, next: Text? }
+
+fn list(_: Appointed, request: Request, paging: Paging) -> OrderPage {
+  database.read(request, state => {
+    page = state.orders.all()
+      .reversed()
+      .page(paging.from, paging.limit, (id, order) => OrderView(state, id, order))
+    OrderPage { orders: page.items, next: page.next }
+  })
+}
+
+fn show(_: Appointed, request: Request, order_id: Str) -> OrderView {
+  database.read(
+    request,
+    state => OrderView(state, order_id, error.found(state.orders.get(order_id))),
+  )
+}
+
+type NewItem = make(Sign) | remove(Text)
+NewItem is Json
+
+data NewOrder is Json { title: Name, items: List<NewItem> = [] }
+
+fn create(caller: Appointed, request: Request, new: NewOrder) -> Response {
+  database.write(request, caller.by, (state, tx) => {
+    access.require_clerk(state, tx)
+    order_id = tx.new_id()
+    order = Order { title: new.title }
+    state.orders.insert(order_id, order)
+    for item in new.items { _ = insert_item(edit state, edit tx, order_id, item) }
+    Created(OrderView(state, order_id, order)).respond()
+  })
+}
+
+fn cancel(caller: Appointed, request: Request, order_id: Str) -> Response {
+  database.write(request, caller.by, (state, tx) => {
+    access.require_clerk(state, tx)
+    state.require_open(order_id)
+    _ = state.items.remove_range(:under(order_id))
+    state.orders.remove(order_id)
+    http.empty(204)
+  })
+}
+
+fn add_item(caller: Appointed, request: Request, order_id: Str, new: NewItem) -> Response {
+  database.write(request, caller.by, (state, tx) => {
+    access.require_clerk(state, tx)
+    state.require_open(order_id)
+    Created(insert_item(edit state, edit tx, order_id, new)).respond()
+  })
+}
+
+fn insert_item(edit state: State, edit tx: Tx, order_id: Str, new: NewItem) -> ItemView {
+  if state.items.count_under(order_id) >= max_items {
+    fail error.conflict("An order can have up to {max_items} items.", code: "order_full")
+  }
+
+  item = match new {
+    :make(sign) => Item { sign }
+    :remove(sign_id) => removal(state, order_id, sign_id)
+  }
+
+  state.require_on_map(item.sign.position)
+  item_id = tx.new_id()
+  state.items.insert((order_id, item_id), item)
+  ItemView(state, item_id, item)
+}
+
+fn removal(state: State, order_id: Str, sign_id: Str) -> Item {
+  standing = state.signs.get(sign_id)
+    else fail error.bad_request("There's no such sign to remove.", code: "unknown_sign")
+  if state.items_of(order_id).any(((_, item)) => item.removes == sign_id) {
+    fail error.conflict("The order already removes that sign.", code: "removed_twice")
+  }
+
+  Item { sign: standing.sign, removes: sign_id }
+}
+
+fn correct_item(
+  caller: Appointed,
+  request: Request,
+  order_id: Str,
+  item_id: Str,
+  sign: Sign,
+) -> Response {
+  database.write(request, caller.by, (state, tx) => {
+    access.require_clerk(state, tx)
+    var item = state.open_item(order_id, item_id)
+    if item.removes is not none {
+      fail error.conflict("A sign that's to be removed can't be corrected.", code: "is_removal")
+    }
+
+    state.require_on_map(sign.position)
+    item.correct(sign)
+    state.items.put((order_id, item_id), item)
+    http.json_of(200, ItemView(state, item_id, item))
+  })
+}
+
+fn drop_item(caller: Appointed, request: Request, order_id: Str, item_id: Str) -> Response {
+  database.write(request, caller.by, (state, tx) => {
+    access.require_clerk(state, tx)
+    _ = state.open_item(order_id, item_id)
+    state.items.remove((order_id, item_id))
+    http.empty(204)
+  })
+}

@@ -1,0 +1,50 @@
+import server/scenarios
+import ./county { first_turn, second_turn }
+import ./shop { order_body, with_shop }
+
+test "a clerk takes an order, corrects it and cancels it" with scenarios {
+  with_shop(people => {
+    clerk = people.clerk
+    placed = people.place_order([first_turn])
+    expect people.oak.get(placed.path).text_at("items.0.township") == "Elm"
+    expect clerk.put(placed.items[0], json.encode(first_turn)).int_at("revision") == 1
+
+    moved = clerk.put(placed.items[0], json.encode(second_turn))
+    expect moved.int_at("revision") == 2 and moved.text_at("township") == "Oak"
+    expect clerk.post("{placed.path}/items", json.encode(NewItem.make(first_turn))).status() == 201
+    expect clerk.delete(placed.items[0]).status() == 204
+    expect clerk.get("/orders").json_at("orders.0.items.0.sign") == json.encode(first_turn)
+
+    expect clerk.delete(placed.path).status() == 204
+    expect clerk.get(placed.path).status() == 404 and scenarios.stored_rows("items").is_empty()
+  })
+}
+
+test "an item is reached only through its own order" with scenarios {
+  with_shop(people => {
+    (one, other) = (people.place_order([first_turn]), people.place_order([]))
+    expect people.clerk.delete(one.items[0].replace(one.path, other.path)).status() == 404
+  })
+}
+
+test "a removal names a standing sign, once, and can't be corrected" with scenarios {
+  with_shop(people => {
+    clerk = people.clerk
+    worn = people.record(first_turn)
+    expect clerk.post("/orders", order_body([], ["nothing"])).text_at("error") == "unknown_sign"
+    expect clerk.post("/orders", order_body([], [worn, worn])).text_at("error") == "removed_twice"
+    placed = people.place_order([], [worn])
+    expect clerk.put(placed.items[0], json.encode(second_turn)).text_at("error") == "is_removal"
+  })
+}
+
+test "nothing is kept of an order that's off the map or too long" with scenarios {
+  with_shop(people => {
+    clerk = people.clerk
+    astray = county.sign("ab>c", "Millbrook", :left, 6)
+    expect clerk.post("/orders", order_body([first_turn, astray])).text_at("error") == "off_map"
+    expect clerk.post("/orders", order_body(List.filled(201, first_turn))).text_at("error")
+      == "order_full"
+    expect clerk.get("/orders").int_at("orders.size") == 0
+  })
+}
