@@ -69,6 +69,15 @@ pub fn Layout.problems(self) -> List<Problem> {
   problems
 }
 
+// Returns the problems that a change from `before` has caused. One that's exactly as it was is left
+// out, so that an old mistake somewhere else doesn't hold up an order.
+pub fn Layout.problems_since(self, before: Layout) -> List<Problem> {
+  claim every problem in @problems() { result.has(problem) or before.problems().has(problem) }
+
+  known = Set.of(before.problems())
+  @problems().filter(problem => not known.has(problem))
+}
+
 fn Layout.check(self, position: Position, line: Line) -> Finding? {
   // A line that passes leads to its place, and is within half a mile of the distance driven.
   claim if result is none {

@@ -9,6 +9,7 @@ import ./names { Name }
 import ./order { Item, Order }
 import ./order_views { ItemView, OrderView }
 import ./paging { Paging }
+import ./report { Report, Skip }
 import ./sign { Sign }
 import ./state { database, State }
 
@@ -17,6 +18,7 @@ const max_items = 200
 pub fn add_routes(edit router: http.Router<Text>) {
   router.read("GET /orders", list)
   router.read("GET /orders/:order_id", show)
+  router.read("GET /orders/:order_id/problems", list_problems)
   router.write("DELETE /orders/:order_id", cancel)
   router.write("DELETE /orders/:order_id/items/:item_id", drop_item)
 
@@ -48,6 +50,14 @@ fn show(_: Appointed, request: Request, order_id: Str) -> OrderView {
     request,
     state => OrderView(state, order_id, error.found(state.orders.get(order_id))),
   )
+}
+
+fn list_problems(_: Appointed, request: Request, order_id: Str, query: Skip) -> Report {
+  database.read(request, state => {
+    state.require_open(order_id)
+    layout = state.layout_after(order_id)
+    Report(layout, layout.problems_since(state.layout()), query.skip)
+  })
 }
 
 type NewItem = make(Sign) | remove(Text)

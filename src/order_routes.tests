@@ -48,3 +48,39 @@ test "nothing is kept of an order that's off the map or too long" with scenarios
     expect clerk.get("/orders").int_at("orders.size") == 0
   })
 }
+
+test "an order can rely on an existing sign, but not on another open order" with scenarios {
+  with_shop(people => {
+    placed = people.place_order([first_turn])
+    _ = people.place_order([second_turn])
+    expect people.faults(placed) == "stranded at f"
+    _ = people.record(second_turn)
+    expect people.faults(placed) == ""
+  })
+}
+
+test "an order has to remove the sign that it replaces" with scenarios {
+  with_shop(people => {
+    worn = people.record(second_turn)
+    found = people.clerk.get("{people.place_order([second_turn]).path}/problems")
+    expect found.text_at("problems.0.fault") == "named_twice"
+    expect found.text_at("problems.0.signs_there.0") == worn
+    expect people.faults(people.place_order([second_turn], [worn])) == ""
+  })
+}
+
+test "an order can't take down a sign that another one needs" with scenarios {
+  with_shop(people => {
+    (first, second) = (people.record(first_turn), people.record(second_turn))
+    expect people.faults(people.place_order([], [second])) == "stranded at f"
+    expect people.faults(people.place_order([], [first, second])) == ""
+  })
+}
+
+test "an old sign's problem holds up only an order that changes it" with scenarios {
+  with_shop(people => {
+    _ = people.record(county.sign("ab>b", "Millbrook", :left, 0.5))
+    expect people.faults(people.place_order([county.sign("de>e", "Fenwick", :ahead, 2)])) == ""
+    expect people.faults(people.place_order([second_turn])) == "distance_increases at e"
+  })
+}

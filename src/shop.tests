@@ -3,6 +3,7 @@ import json
 import server/scenarios { TestClient, anonymous, as_user }
 import ./county
 import ./main
+import ./report { Report }
 import ./sign { Sign }
 import ./state { Official, Role }
 
@@ -62,4 +63,10 @@ pub fn People.place_order(self, made: [Sign], removed: [Text] = []) -> Placed {
   items =
     List.filled_by(made.size + removed.size, i => "{path}/items/{reply.text_at("items.{i}.id")}")
   Placed { path, items }
+}
+
+// Lists an order's problems, as in "stranded at f, no_road at c".
+pub fn People.faults(self, placed: Placed) -> Text {
+  found = json.decode<Report>(@clerk.get("{placed.path}/problems").body)
+  found.problems.map(problem => "{problem.fault.name} at {problem.at.junction}").join(", ")
 }

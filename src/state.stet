@@ -80,6 +80,23 @@ pub fn State.open_item(self, order_id: Str, item_id: Str) -> Item {
   error.found(@items.get((order_id, item_id)))
 }
 
+// Takes down the order's old signs, and puts up its new ones, each under its item's id.
+fn State.carry_out(edit self, order_id: Str) {
+  for (item_id, item) in @items_of(order_id) {
+    match item.removes {
+      some(sign_id) => @signs.remove(sign_id)
+      none => @signs.put(item_id, Standing { sign: item.sign, order_id })
+    }
+  }
+}
+
+// The roads as they'd be if this order were released now, and no other.
+pub fn State.layout_after(self, order_id: Str) -> Layout {
+  var after = copy self
+  after.carry_out(order_id)
+  after.layout()
+}
+
 pub State is saved_state.Stored {
   keeps_members = true
 
