@@ -4,6 +4,7 @@ import error
 import server/http { SignedIn }
 import server/saved_state { Tx }
 import server/verbs
+import ./names { Name }
 import ./state { database, State }
 
 // A clerk or a township's official. Anyone can sign up, so being signed in isn't enough.
@@ -26,4 +27,11 @@ pub fn require_clerk(state: State, tx: Tx) {
   if state.roles.get(tx.user_id) is not some(:clerk) {
     fail error.forbidden("Only a clerk can do that.", code: "not_a_clerk")
   }
+}
+
+// Returns the township that the caller speaks for.
+pub fn require_official(state: State, tx: Tx) -> Name {
+  some(:official(official)) = state.roles.get(tx.user_id)
+    else fail error.forbidden("Only a township's official can do that.", code: "not_an_official")
+  official.township
 }

@@ -9,6 +9,7 @@ import server/http
 import server/members
 import server/saved_state
 import ./accounts
+import ./approval_routes
 import ./map_routes
 import ./order_routes
 import ./sign_routes
@@ -19,6 +20,7 @@ fn add_routes(edit router: http.Router<Text>) {
   map_routes.add_routes(edit router)
   sign_routes.add_routes(edit router)
   order_routes.add_routes(edit router)
+  approval_routes.add_routes(edit router)
   router.health("/healthz", () => true)
 }
 

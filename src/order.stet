@@ -1,14 +1,50 @@
 // An order, and its items. Each item is a sign to make or an old one to remove.
+import error
 import ./names { Name }
 import ./sign { Sign }
 
 pub data Order { title: Name }
 
+pub type Reason = Text
+  where not it.is_blank() and it.char_count() <= 2_000, "must have 1 to 2,000 characters"
+
+pub type Verdict = approved | rejected(Reason)
+
+// `official` is the name of the person who decided for the township.
+pub data Decision { verdict: Verdict, township: Name, official: Text, at: Moment }
+
 // `removes` is the id of the standing sign that's to come down, and `sign` is then a copy of it.
-pub data Item { sign: Sign, removes: Text? = none, revision: Int = 1 }
+pub data Item { sign: Sign, removes: Text? = none, revision: Int = 1, decision: Decision? = none }
+
+// An item is obsolete if its position has left the map, or the sign that it removes is already
+// gone.
+pub type Status = pending | approved | rejected | obsolete
 
 pub fn Item.correct(edit self, sign: Sign) {
+  claim @sign == sign
+  claim if sign == old @sign {
+    self == old self
+  } else {
+    @decision is none and @revision > old @revision
+  }
+
   if sign == @sign { return }
   @sign = sign
   @revision += 1
+  @decision = none
+}
+
+// `seen` is the revision that the official was looking at.
+pub fn Item.decide(edit self, seen: Int, decision: Decision) {
+  claim fails == (seen != @revision)
+  claim self == if succeeds { Item { ..old self, decision } } else { old self }
+
+  if seen != @revision {
+    fail error.conflict(
+      "The proof is at revision {@revision}. Look at it again.",
+      code: "stale_revision",
+    )
+  }
+
+  @decision = decision
 }

@@ -35,12 +35,16 @@ pub fn add_routes(edit router: http.Router<Text>) {
 }
 
 data OrderPage is Json { orders: List<OrderView>, next: Text? }
+data Filter is http.Query { awaiting: Text? }
 
-fn list(_: Appointed, request: Request, paging: Paging) -> OrderPage {
+fn list(_: Appointed, request: Request, paging: Paging, filter: Filter) -> OrderPage {
   database.read(request, state => {
-    page = state.orders.all()
-      .reversed()
-      .page(paging.from, paging.limit, (id, order) => OrderView(state, id, order))
+    page = state.orders.all().reversed().page(paging.from, paging.limit, (id, order) => {
+      view = OrderView(state, id, order)
+      if filter.awaiting is some(township) and not view.awaiting.has(township) { return none }
+      view
+    })
+
     OrderPage { orders: page.items, next: page.next }
   })
 }

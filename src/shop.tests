@@ -1,8 +1,9 @@
 // Helpers for the tests that run the real server on a simulated network, disk and clock.
 import json
-import server/scenarios { TestClient, anonymous, as_user }
+import server/scenarios { Reply, TestClient, anonymous, as_user }
 import ./county
 import ./main
+import ./order_views { OrderView }
 import ./report { Report }
 import ./sign { Sign }
 import ./state { Official, Role }
@@ -69,4 +70,21 @@ pub fn People.place_order(self, made: [Sign], removed: [Text] = []) -> Placed {
 pub fn People.faults(self, placed: Placed) -> Text {
   found = json.decode<Report>(@clerk.get("{placed.path}/problems").body)
   found.problems.map(problem => "{problem.fault.name} at {problem.at.junction}").join(", ")
+}
+
+pub fn approve(official: TestClient, item: Str, revision: Int = 1) -> Reply {
+  official.post("{item}/approval", json.object().put("revision", revision).finish())
+}
+
+// An order for the county's two turns, which both townships have approved.
+pub fn People.approved_order(self) -> Placed {
+  placed = @place_order([county.first_turn, county.second_turn])
+  expect approve(@elm, placed.items[0]).status() == 200
+  expect approve(@oak, placed.items[1]).status() == 200
+  placed
+}
+
+// Lists the status of each item, as in "approved pending".
+pub fn People.statuses(self, placed: Placed) -> Text {
+  json.decode<OrderView>(@clerk.get(placed.path).body).items.map(item => item.status.name).join(" ")
 }

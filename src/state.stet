@@ -6,7 +6,7 @@ import server/store
 import ./audit { Layout }
 import ./names { Name }
 import ./network { Network }
-import ./order { Item, Order }
+import ./order { Item, Order, Status }
 import ./road_map { Position, Road, RoadMap }
 import ./sign { Sign }
 
@@ -93,8 +93,25 @@ fn State.carry_out(edit self, order_id: Str) {
 // The roads as they'd be if this order were released now, and no other.
 pub fn State.layout_after(self, order_id: Str) -> Layout {
   var after = copy self
+
+  // allow(lost-edit): this is a dry run.
   after.carry_out(order_id)
   after.layout()
+}
+
+pub fn State.require_no_problems(self, order_id: Str) {
+  if not @layout_after(order_id).problems_since(@layout()).is_empty() {
+    fail error.conflict("The order's problems have to be corrected first.", code: "has_problems")
+  }
+}
+
+// A decision counts only while the road belongs to the township that made it.
+pub fn State.status_of(self, item: Item) -> Status {
+  township = @township_at(item.sign.position) else return :obsolete
+  if item.removes is some(sign_id) and not @signs.has(sign_id) { return :obsolete }
+  decision = item.decision else return :pending
+  if decision.township != township { return :pending }
+  if decision.verdict is :approved { :approved } else { :rejected }
 }
 
 pub State is saved_state.Stored {
@@ -103,7 +120,7 @@ pub State is saved_state.Stored {
   // This runs after every change, whichever route made it. If a rule is broken, nothing is saved.
   fn rules(before: State, after: State, edit tx: Tx) {
     // A new table won't compile until it's listed here.
-    State { roles, roads, places, signs, orders: _, items: _ } = after
+    State { roles, roads, places, signs, orders: _, items } = after
 
     same_roles = roles.all_changes(before.roles, (_, _, _) => false)
     tx.guard_rule("only the administrator appoints people", tx.role >= admin_role or same_roles)
@@ -116,6 +133,30 @@ pub State is saved_state.Stored {
       "only a clerk changes the map or the signs",
       is_clerk or (same_map and same_signs),
     )
+
+    by_own_township = items.all_changes(before.items, (_, was, now) => {
+      item = now else return true
+      decision = item.decision else return true
+      decision == was?.decision
+        or (before.roles.get(tx.user_id) is some(:official(official))
+          and official.township == decision.township
+          and before.roads.get(item.sign.position.road)?.township == decision.township)
+    })
+
+    kept_township = tx.keeps_rule("only a road's township decides on its signs", by_own_township)
+    proved require kept_township
+
+    change_cancels = items.all_changes(before.items, (_, was, now) => {
+      (some(earlier), some(item)) = (was, now) else return true
+      (item.sign == earlier.sign
+          and item.removes == earlier.removes
+          and item.revision == earlier.revision)
+        or (item.decision is none and item.revision > earlier.revision)
+    })
+
+    kept_canceled =
+      tx.keeps_rule("a changed sign has a new revision and no approval", change_cancels)
+    proved require kept_canceled
 
     // A check follows every sign, so this bounds how long one takes.
     tx.guard_rule(

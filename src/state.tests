@@ -7,6 +7,7 @@ fn broken_rule(before: State, user_id: Str, make_edit: fn(edit State)) -> Text? 
   role = if user_id == "admin" { admin_role } else { 0 }
   var after = copy before, tx = saved_state.fake_tx(user_id, Moment.epoch(), role)
   make_edit(edit after)
+  tx.skip_proof()
   saved_state.run_rules(before, after, edit tx)
   tx.broken_rule.map(rule => "{rule.text()}")
 }
@@ -43,4 +44,52 @@ test "the number of signs is limited" {
   expect broken_rule(staffed(), "cleo", state => add_signs(edit state, 2_000)) is none
   expect broken_rule(staffed(), "cleo", state => add_signs(edit state, 2_001))
     == "There can be up to 2,000 signs."
+}
+
+// Adds the order "o", whose one item, "i", is a good sign in Oak.
+fn with_order() -> State {
+  var state = staffed()
+  state.orders.put("o", Order { title: "To Millbrook" })
+  state.items.put(("o", "i"), Item { sign: county.second_turn })
+  state
+}
+
+fn edit_item(edit state: State, change: fn(edit Item)) {
+  expect state.items.update(("o", "i"), change)
+}
+
+fn approve_for(edit state: State, township: Name) {
+  decision = order.Decision { verdict: :approved, township, official: "", at: Moment.epoch() }
+  edit_item(edit state, item => item.decision = decision)
+}
+
+fn with_approved_order() -> State {
+  var state = with_order()
+  approve_for(edit state, "Oak")
+  state
+}
+
+test "only a road's township decides on its signs" {
+  expect broken_rule(with_order(), "oscar", state => approve_for(edit state, "Oak")) is none
+  township: Name = each("Elm", "Oak")
+  expect broken_rule(
+    with_order(),
+    each("ellen", "cleo", "admin"),
+    state => approve_for(edit state, township),
+  ) == "only a road's township decides on its signs"
+}
+
+test "a changed sign has a new revision and no approval" {
+  before = with_approved_order()
+  changed = county.sign("de>e", "Millbrook", :left, 1.25)
+  expect broken_rule(before, "cleo", state => edit_item(edit state, item => item.correct(changed)))
+    is none
+
+  keeps_approval = each(true, false)
+  broken = broken_rule(before, "cleo", state => edit_item(edit state, item => {
+    item.sign = changed
+    if keeps_approval { item.revision += 1 } else { item.decision = none }
+  }))
+
+  expect broken == "a changed sign has a new revision and no approval"
 }

@@ -1,0 +1,65 @@
+// A township's answer to each item on its roads.
+import error
+import json { Json }
+import server/http { Request, Response }
+import server/saved_state { Tx }
+import server/verbs { Verbs }
+import ./access { Appointed }
+import ./order { Decision, Reason, Verdict }
+import ./order_views { ItemView }
+import ./state { database, State }
+
+pub fn add_routes(edit router: http.Router<Text>) {
+  router.write("POST /orders/:order_id/items/:item_id/approval", approve)
+  router.write("POST /orders/:order_id/items/:item_id/rejection", reject)
+}
+
+data Approval is Json { revision: Int }
+
+fn approve(
+  caller: Appointed,
+  request: Request,
+  order_id: Str,
+  item_id: Str,
+  sent: Approval,
+) -> Response {
+  database.write(request, caller.by, (state, tx) => {
+    decide(edit state, tx, order_id, item_id, sent.revision, :approved)
+  })
+}
+
+data Rejection is Json { revision: Int, reason: Reason }
+
+// This also takes back an approval.
+fn reject(
+  caller: Appointed,
+  request: Request,
+  order_id: Str,
+  item_id: Str,
+  sent: Rejection,
+) -> Response {
+  database.write(request, caller.by, (state, tx) => {
+    decide(edit state, tx, order_id, item_id, sent.revision, :rejected(sent.reason))
+  })
+}
+
+fn decide(
+  edit state: State,
+  tx: Tx,
+  order_id: Str,
+  item_id: Str,
+  seen: Int,
+  verdict: Verdict,
+) -> Response {
+  township = access.require_official(state, tx)
+  var item = state.open_item(order_id, item_id)
+  if state.township_at(item.sign.position) != township {
+    fail error.forbidden("That sign isn't on your township's roads.", code: "other_township")
+  }
+
+  official = tx.members.get(tx.user_id) else panic("accounts are never removed")
+  item.decide(seen, Decision { verdict, township, official: official.name, at: tx.now })
+  if verdict is :approved { state.require_no_problems(order_id) }
+  state.items.put((order_id, item_id), item)
+  http.json_of(200, ItemView(state, item_id, item))
+}

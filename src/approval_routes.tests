@@ -1,0 +1,81 @@
+import tasks
+import server/scenarios
+import ./county { first_turn, second_turn }
+import ./shop { with_shop }
+
+test "each township approves the signs on its own roads, and nobody else can" with scenarios {
+  with_shop(people => {
+    placed = people.place_order([first_turn, second_turn])
+    expect people.clerk.get(placed.path).json_at("awaiting") == `["Elm","Oak"]`
+    expect shop.approve(people.oak, placed.items[0]).text_at("error") == "other_township"
+    expect shop.approve(people.clerk, placed.items[0]).text_at("error") == "not_an_official"
+    expect shop.approve(people.elm, placed.items[0]).text_at("decision.official") == "ellen"
+    expect people.statuses(placed) == "approved pending"
+    expect people.elm.get("/orders?awaiting=Elm").int_at("orders.size") == 0
+    expect people.oak.get("/orders?awaiting=Oak").int_at("orders.size") == 1
+  })
+}
+
+test "nothing is approved while the order has a problem, though it can be rejected" with scenarios {
+  with_shop(people => {
+    item = people.place_order([first_turn]).items[0]
+    expect shop.approve(people.elm, item).text_at("error") == "has_problems"
+    rejected = people.elm.post("{item}/rejection", `{"revision":1,"reason":"Sign the turn at e."}`)
+    expect rejected.text_at("decision.reason") == "Sign the turn at e."
+  })
+}
+
+test "a township can change its mind" with scenarios {
+  with_shop(people => {
+    placed = people.approved_order()
+    _ = people.elm.post("{placed.items[0]}/rejection", `{"revision":1,"reason":"It's gravel."}`)
+    expect people.statuses(placed) == "rejected approved"
+    expect shop.approve(people.elm, placed.items[0]).text_at("status") == "approved"
+  })
+}
+
+test "changing the text, arrow or position cancels that sign's approval for good" with scenarios {
+  changed = each(
+    county.sign("ab>b", "MILLBROOK", :left, 6),
+    county.sign("ab>b", "Millbrook", :left, 6.1),
+    county.sign("ab>b", "Millbrook", :ahead, 6),
+    county.sign("bs>b", "Millbrook", :left, 6),
+    county.sign("ab>a", "Millbrook", :left, 6),
+  )
+
+  with_shop(people => {
+    placed = people.approved_order()
+    item = placed.items[0]
+    expect people.clerk.put(item, json.encode(first_turn)).text_at("status") == "approved"
+    expect people.clerk.put(item, json.encode(changed)).text_at("status") == "pending"
+    expect people.clerk.put(item, json.encode(first_turn)).int_at("revision") == 3
+    expect shop.approve(people.elm, item, revision: 1).text_at("error") == "stale_revision"
+    expect people.statuses(placed) == "pending approved"
+    expect shop.approve(people.elm, item, revision: 3).status() == 200
+  })
+}
+
+test "an approval that races with a correction never covers the new text" with scenarios {
+  with_shop(people => {
+    placed = people.place_order([second_turn])
+    corrected = json.encode(county.sign("de>e", "Millbrook", :left, 1.25))
+    _ = simulate(only: [], () => {
+      tasks.all(
+        () => shop.approve(people.oak, placed.items[0]),
+        () => people.clerk.put(placed.items[0], corrected),
+      )
+    })
+
+    expect people.statuses(placed) == "pending"
+  })
+}
+
+test "when a road passes to another township, that one has to approve" with scenarios {
+  with_shop(people => {
+    placed = people.approved_order()
+    expect people.clerk.put("/map", json.encode(county.map()).replace("Oak", "Elm")).status() == 204
+    expect people.statuses(placed) == "approved pending"
+    expect shop.approve(people.oak, placed.items[1]).status() == 403
+    expect shop.approve(people.elm, placed.items[1]).status() == 200
+  })
+}
