@@ -8,3 +8,4 @@ limits src/main.stet
   may edit ($DATA or data) including $MORE_DATA
   // Anyone can sign up, so every other module's routes have to take an `access.Appointed`.
   only src/accounts may use http.SignedIn.admit, http.Anyone.admit
+  nobody may use saved_state.Tx.skip_proof

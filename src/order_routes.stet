@@ -75,7 +75,15 @@ fn create(caller: Appointed, request: Request, new: NewOrder) -> Response {
     order_id = tx.new_id()
     order = Order { title: new.title }
     state.orders.insert(order_id, order)
-    for item in new.items { _ = insert_item(edit state, edit tx, order_id, item) }
+    spec earlier = state.items
+    for item in new.items {
+      invariant every key: (Text, Text) {
+        earlier.row(key) is none or state.items.row(key) == earlier.row(key)
+      }
+
+      _ = insert_item(edit state, edit tx, order_id, item)
+    }
+
     Created(OrderView(state, order_id, order)).respond()
   })
 }

@@ -4,6 +4,7 @@ import json { Json }
 import server/saved_state { Tx }
 import server/store
 import ./audit { Layout }
+import ./invariants
 import ./names { Name }
 import ./network { Network }
 import ./order { Item, Order, Status }
@@ -120,43 +121,28 @@ pub State is saved_state.Stored {
   // This runs after every change, whichever route made it. If a rule is broken, nothing is saved.
   fn rules(before: State, after: State, edit tx: Tx) {
     // A new table won't compile until it's listed here.
-    State { roles, roads, places, signs, orders: _, items } = after
+    State { roles: _, roads: _, places: _, signs, orders: _, items: _ } = after
 
-    same_roles = roles.all_changes(before.roles, (_, _, _) => false)
-    tx.guard_rule("only the administrator appoints people", tx.role >= admin_role or same_roles)
-
-    is_clerk = before.roles.get(tx.user_id) is some(:clerk)
-    same_map = roads.all_changes(before.roads, (_, _, _) => false)
-      and places.all_changes(before.places, (_, _, _) => false)
-    same_signs = signs.all_changes(before.signs, (_, _, _) => false)
+    tx.guard_rule(
+      "only the administrator appoints people",
+      invariants.admin_appoints(before, after, tx),
+    )
     tx.guard_rule(
       "only a clerk changes the map or the signs",
-      is_clerk or (same_map and same_signs),
+      invariants.clerk_changes_layout(before, after, tx),
     )
 
-    by_own_township = items.all_changes(before.items, (_, was, now) => {
-      item = now else return true
-      decision = item.decision else return true
-      decision == was?.decision
-        or (before.roles.get(tx.user_id) is some(:official(official))
-          and official.township == decision.township
-          and before.roads.get(item.sign.position.road)?.township == decision.township)
-    })
+    township_decides = tx.keeps_rule(
+      "only a road's township decides on its signs",
+      invariants.township_decides(before, after, tx),
+    )
+    proved require township_decides
 
-    kept_township = tx.keeps_rule("only a road's township decides on its signs", by_own_township)
-    proved require kept_township
-
-    change_cancels = items.all_changes(before.items, (_, was, now) => {
-      (some(earlier), some(item)) = (was, now) else return true
-      (item.sign == earlier.sign
-          and item.removes == earlier.removes
-          and item.revision == earlier.revision)
-        or (item.decision is none and item.revision > earlier.revision)
-    })
-
-    kept_canceled =
-      tx.keeps_rule("a changed sign has a new revision and no approval", change_cancels)
-    proved require kept_canceled
+    change_cancels = tx.keeps_rule(
+      "a changed sign has a new revision and no approval",
+      invariants.change_cancels_approval(before, after),
+    )
+    proved require change_cancels
 
     // A check follows every sign, so this bounds how long one takes.
     tx.guard_rule(
