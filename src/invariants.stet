@@ -1,7 +1,7 @@
 // The tests behind `State.rules`. Each compares the state before a change with the state after it.
 // They read the rows themselves, so that a slip in a route's helper isn't repeated here.
 import server/saved_state { Tx }
-import ./state { admin_role, State }
+import ./state { admin_role, Standing, State }
 
 pub fn admin_appoints(before: State, after: State, tx: Tx) -> Bool {
   tx.role >= admin_role or after.roles.all_changes(before.roles, (_, _, _) => false)
@@ -36,5 +36,41 @@ pub fn change_cancels_approval(before: State, after: State) -> Bool {
     } else {
       item.revision > earlier.revision and item.decision is none
     }
+  })
+}
+
+pub fn release_is_approved(before: State, after: State) -> Bool {
+  after.orders.all_changes(before.orders, (order_id, _, now) => {
+    now?.released_at is none or after.items.all().under(order_id).values().all(item => {
+      item.decision is some(decision)
+        and decision.verdict is :approved
+        and after.roads.get(item.sign.position.road)?.township == decision.township
+    })
+  })
+}
+
+pub fn release_is_final(before: State, after: State) -> Bool {
+  after.orders.all_old_rows(before.orders, order => order.released_at is none)
+    and after.items.all_changes(before.items, ((order_id, _), _, _) => {
+      after.orders.get(order_id)?.released_at is none
+    })
+}
+
+// A release carries out each of its items, and no other sign can pass for a released one.
+pub fn release_is_whole(before: State, after: State) -> Bool {
+  all_carried_out = after.orders.all_changes(before.orders, (order_id, _, now) => {
+    now?.released_at is none
+      or after.items.all().under(order_id).to_list().all((((_, item_id), item)) => {
+        match item.removes {
+          some(sign_id) => before.signs.has(sign_id) and not after.signs.has(sign_id)
+          none => after.signs.get(item_id) == Standing { sign: item.sign, order_id }
+        }
+      })
+  })
+
+  all_carried_out and after.signs.all_changes(before.signs, (sign_id, _, now) => {
+    order_id = now?.order_id else return true
+    after.orders.get(order_id)?.released_at is not none
+      and after.items.get((order_id, sign_id))?.sign == now?.sign
   })
 }

@@ -12,6 +12,7 @@ import ./accounts
 import ./approval_routes
 import ./map_routes
 import ./order_routes
+import ./release_routes
 import ./sign_routes
 import ./state { admin_role, database }
 
@@ -21,6 +22,7 @@ fn add_routes(edit router: http.Router<Text>) {
   sign_routes.add_routes(edit router)
   order_routes.add_routes(edit router)
   approval_routes.add_routes(edit router)
+  release_routes.add_routes(edit router)
   router.health("/healthz", () => true)
 }
 

@@ -3,7 +3,7 @@ import error
 import ./names { Name }
 import ./sign { Sign }
 
-pub data Order { title: Name }
+pub data Order { title: Name, released_at: Moment? = none }
 
 pub type Reason = Text
   where not it.is_blank() and it.char_count() <= 2_000, "must have 1 to 2,000 characters"
@@ -18,7 +18,7 @@ pub data Item { sign: Sign, removes: Text? = none, revision: Int = 1, decision: 
 
 // An item is obsolete if its position has left the map, or the sign that it removes is already
 // gone.
-pub type Status = pending | approved | rejected | obsolete
+pub type Status = pending | approved | rejected | obsolete | released
 
 pub fn Item.correct(edit self, sign: Sign) {
   claim @sign == sign

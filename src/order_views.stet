@@ -6,7 +6,7 @@ import ./state { State }
 
 pub data DecisionView { township: Text, official: Text, at: Moment, reason: Text? }
 
-fn DecisionView.new(decision: Decision) -> DecisionView {
+pub fn DecisionView.new(decision: Decision) -> DecisionView {
   Decision { verdict, township, official, at } = decision
   DecisionView {
     township,
@@ -40,12 +40,29 @@ pub fn ItemView.new(state: State, id: Str, item: Item) -> ItemView {
   }
 }
 
+// A released item is shown as it was approved, whatever has happened to the roads since.
+fn ItemView.as_released(self) -> ItemView {
+  ItemView { ..self, status: :released, township: @decision?.township }
+}
+
 // `awaiting` is the townships that have an item still to decide.
-pub data OrderView { id: Text, title: Text, awaiting: List<Text>, items: List<ItemView> }
+pub data OrderView {
+  id: Text,
+  title: Text,
+  released_at: Moment?,
+  awaiting: List<Text>,
+  items: List<ItemView>,
+}
+
 pub OrderView is Json
 
 pub fn OrderView.new(state: State, id: Str, order: Order) -> OrderView {
-  items = state.items_of(id).map(((item_id, item)) => ItemView(state, item_id, item))
+  Order { title, released_at } = order
+  items = state.items_of(id).map(((item_id, item)) => {
+    view = ItemView(state, item_id, item)
+    if released_at is none { view } else { view.as_released() }
+  })
+
   undecided = items.filter(item => item.status is :pending).filter_map(item => item.township)
-  OrderView { id, title: order.title, awaiting: Set.of(undecided).keys(), items }
+  OrderView { id, title, released_at, awaiting: Set.of(undecided).keys(), items }
 }

@@ -88,3 +88,5 @@ pub fn People.approved_order(self) -> Placed {
 pub fn People.statuses(self, placed: Placed) -> Text {
   json.decode<OrderView>(@clerk.get(placed.path).body).items.map(item => item.status.name).join(" ")
 }
+
+pub fn People.release(self, placed: Placed) -> Reply { @clerk.post("{placed.path}/release", "") }

@@ -73,7 +73,11 @@ pub fn State.items_of(self, order_id: Str) -> List<(Text, Item)> {
   @items.all().under(order_id).to_list().map((((_, item_id), item)) => (item_id, item))
 }
 
-pub fn State.require_open(self, order_id: Str) { _ = error.found(@orders.get(order_id)) }
+pub fn State.require_open(self, order_id: Str) {
+  if error.found(@orders.get(order_id)).released_at is not none {
+    fail error.conflict("The order has been released.", code: "released")
+  }
+}
 
 // Returns an item that can still be changed.
 pub fn State.open_item(self, order_id: Str, item_id: Str) -> Item {
@@ -115,6 +119,23 @@ pub fn State.status_of(self, item: Item) -> Status {
   if decision.verdict is :approved { :approved } else { :rejected }
 }
 
+pub fn State.release(edit self, order_id: Str, now: Moment) {
+  @require_open(order_id)
+  items = @items.all().under(order_id).values()
+  if items.is_empty() {
+    fail error.conflict("The order has no items.", code: "empty_order")
+  }
+
+  if not items.all(item => @status_of(item) is :approved) {
+    fail error.conflict("Every item has to be approved first.", code: "not_approved")
+  }
+
+  // The map or the other signs may have changed since the townships approved.
+  @require_no_problems(order_id)
+  @carry_out(order_id)
+  _ = @orders.update(order_id, order => order.released_at = now)
+}
+
 pub State is saved_state.Stored {
   keeps_members = true
 
@@ -143,6 +164,16 @@ pub State is saved_state.Stored {
       invariants.change_cancels_approval(before, after),
     )
     proved require change_cancels
+
+    is_approved =
+      tx.keeps_rule("a release needs every approval", invariants.release_is_approved(before, after))
+    proved require is_approved
+
+    is_final =
+      tx.keeps_rule("a released order never changes", invariants.release_is_final(before, after))
+    proved require is_final
+
+    tx.guard_rule("an order is released whole", invariants.release_is_whole(before, after))
 
     // A check follows every sign, so this bounds how long one takes.
     tx.guard_rule(

@@ -93,3 +93,37 @@ test "a changed sign has a new revision and no approval" {
 
   expect broken == "a changed sign has a new revision and no approval"
 }
+
+fn mark_released(edit state: State) {
+  expect state.orders.update("o", placed => placed.released_at = Moment.epoch())
+}
+
+fn release_unchecked(edit state: State) {
+  state.carry_out("o")
+  mark_released(edit state)
+}
+
+fn with_released_order() -> State {
+  var state = with_approved_order()
+  release_unchecked(edit state)
+  state
+}
+
+test "a release needs every approval" {
+  expect broken_rule(with_approved_order(), "cleo", release_unchecked) is none
+  var before = with_order()
+  if each(true, false) { approve_for(edit before, "Elm") }
+  expect broken_rule(before, "cleo", release_unchecked) == "a release needs every approval"
+}
+
+test "an order is released whole" {
+  before = with_approved_order()
+  expect broken_rule(before, "cleo", mark_released) == "an order is released whole"
+  expect broken_rule(before, "cleo", state => state.carry_out("o")) == "an order is released whole"
+}
+
+test "a released order never changes" {
+  (before, rule) = (with_released_order(), "a released order never changes")
+  expect broken_rule(before, "cleo", state => state.orders.remove("o")) == rule
+  expect broken_rule(before, "cleo", state => state.items.remove(("o", "i"))) == rule
+}

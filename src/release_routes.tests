@@ -1,0 +1,108 @@
+import tasks
+import server/scenarios
+import ./county { first_turn, second_turn }
+import ./shop { People, Placed, with_shop }
+
+// An order whose items are all in Oak, which has approved them.
+fn approved_by_oak(people: People, made: [Sign], removed: [Text] = []) -> Placed {
+  placed = people.place_order(made, removed)
+  for item in placed.items { expect shop.approve(people.oak, item).status() == 200 }
+  placed
+}
+
+test "an order is released whole, once each sign and each removal is approved" with scenarios {
+  with_shop(people => {
+    wrong = county.sign("de>e", "Millbrook", :ahead, 3)
+    wrong_id = people.record(wrong)
+    placed = people.place_order([first_turn, second_turn], [wrong_id])
+    for i, official in [people.elm, people.oak, people.oak] {
+      expect people.release(placed).text_at("error") == "not_approved"
+      expect shop.approve(official, placed.items[i]).status() == 200
+    }
+
+    expect people.elm.post("{placed.path}/release", "").status() == 403
+    expect people.elm.get("{placed.path}/release").status() == 404
+    released = json.decode<WorkList>(people.release(placed).body)
+    expect released.make.map(made => (made.sign, made.approval.township))
+      == [(first_turn, "Elm"), (second_turn, "Oak")]
+    expect released.remove.map(gone => (gone.id, gone.sign)) == [(wrong_id, wrong)]
+
+    standing = people.elm.get("/signs")
+    expect standing.int_at("signs.size") == 2 and not standing.contains(wrong_id)
+    expect standing.text_at("signs.0.id") == released.make[0].id
+    expect people.elm.get("/problems").int_at("problem_count") == 0
+  })
+}
+
+test "an order that's empty or rejected isn't released" with scenarios {
+  with_shop(people => {
+    expect people.release(people.place_order([])).text_at("error") == "empty_order"
+    placed = people.approved_order()
+    _ = people.oak.post("{placed.items[1]}/rejection", `{"revision":1,"reason":"Not now."}`)
+    expect people.release(placed).text_at("error") == "not_approved"
+  })
+}
+
+test "a released order never changes" with scenarios {
+  with_shop(people => {
+    (clerk, placed) = (people.clerk, people.approved_order())
+    list = people.release(placed).body
+    refusals = [
+      people.release(placed),
+      clerk.delete(placed.path),
+      clerk.delete(placed.items[0]),
+      clerk.put(placed.items[0], json.encode(second_turn)),
+      clerk.post("{placed.path}/items", json.object().put("make", first_turn).finish()),
+      people.elm.post("{placed.items[0]}/rejection", `{"revision":1,"reason":"Too late."}`),
+    ]
+    expect refusals.all(reply => reply.text_at("error") == "released")
+
+    expect clerk.put("/map", json.encode(county.map()).replace("Oak", "Elm")).status() == 204
+    expect people.statuses(placed) == "released released"
+    expect clerk.get("{placed.path}/release").body == list
+  })
+}
+
+test "an order is checked again at its release" with scenarios {
+  with_shop(people => {
+    relied_on = people.record(second_turn)
+    placed = people.place_order([first_turn])
+    expect shop.approve(people.elm, placed.items[0]).status() == 200
+    expect people.release(approved_by_oak(people, [], [relied_on])).status() == 201
+    expect people.release(placed).text_at("error") == "has_problems"
+  })
+}
+
+test "no sign is on two lists for removal" with scenarios {
+  with_shop(people => {
+    worn = people.record(second_turn)
+    (one, other) = (approved_by_oak(people, [], [worn]), approved_by_oak(people, [], [worn]))
+    expect people.release(one).status() == 201
+    expect people.statuses(other) == "obsolete" and people.release(other).status() == 409
+  })
+}
+
+test "of two orders that clash, only one is released, however they race" with scenarios {
+  with_shop(people => {
+    orders = List.filled_by(2, _ => approved_by_oak(people, [second_turn]))
+    statuses =
+      simulate(only: [], () => tasks.map_index(3, i => people.release(orders[i % 2]).status()))
+    expect statuses.sorted() == [201, 409, 409]
+  })
+}
+
+test "whatever fails, a release is saved whole or not at all" with scenarios {
+  set_time_limit(5m)
+  with_shop(people => {
+    placed = people.approved_order()
+    clerk = people.clerk.with_header("idempotency-key", "release")
+    reply = simulate(() => clerk.post("{placed.path}/release", ""))
+
+    is_released = people.statuses(placed) == "released released"
+    if reply.end is :status(201) { expect is_released }
+    expect people.elm.get("/signs").int_at("signs.size") == if is_released { 2 } else { 0 }
+
+    expect clerk.post("{placed.path}/release", "").int_at("make.size") == 2
+    expect people.elm.get("/signs").int_at("signs.size") == 2
+  })
+}
