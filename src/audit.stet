@@ -78,6 +78,29 @@ pub fn Layout.problems_since(self, before: Layout) -> List<Problem> {
   @problems().filter(problem => not known.has(problem))
 }
 
+// Returns the problems of the signs in `ids` that are worse than a wrong mileage.
+pub fn Layout.broken_trips(self, ids: Set<Text>) -> List<Problem> {
+  claim if result.is_empty() {
+    every id, sign in @signs {
+      if ids.has(id) {
+        every line in sign.lines { @leads_to(sign.position, line.place) }
+      }
+    }
+  }
+
+  var broken = List<Problem>()
+  for sign_id, sign in @signs {
+    if not ids.has(sign_id) { continue }
+    for line in sign.lines {
+      if @check(sign.position, line) is some(finding) and finding.fault is not :wrong_miles {
+        broken.push(Problem { sign_id, place: line.place, finding })
+      }
+    }
+  }
+
+  broken
+}
+
 fn Layout.check(self, position: Position, line: Line) -> Finding? {
   // A line that passes leads to its place, and is within half a mile of the distance driven.
   claim if result is none {
@@ -87,9 +110,7 @@ fn Layout.check(self, position: Position, line: Line) -> Finding? {
     }
   }
 
-  claim if result?.fault == :wrong_miles {
-    any route: List<Size> { @is_trip(position, line.place, route) }
-  }
+  claim if result?.fault == :wrong_miles { @leads_to(position, line.place) }
 
   start = @network.approach_at(position) else return Finding { fault: :off_map, at: position }
   guide = @guide_to(line.place) else return Finding { fault: :unknown_place, at: position }
@@ -117,6 +138,10 @@ table fault_of(end: trip.End) -> Fault? {
   :looped             => :looped
   :named_twice        => :named_twice
   :distance_increases => :distance_increases
+}
+
+spec fn Layout.leads_to(self, from: Position, place: Str) -> Bool {
+  any route: List<Size> { @is_trip(from, place, route) }
 }
 
 spec fn Layout.is_trip(self, from: Position, place: Str, route: [Size]) -> Bool {

@@ -1,5 +1,5 @@
 // The tests behind `State.rules`. Each compares the state before a change with the state after it.
-// They read the rows themselves, so that a slip in a route's helper isn't repeated here.
+// Those about orders read the rows themselves, so that a slip in a route's helper isn't repeated.
 import server/saved_state { Tx }
 import ./state { admin_role, Standing, State }
 
@@ -73,4 +73,21 @@ pub fn release_is_whole(before: State, after: State) -> Bool {
     after.orders.get(order_id)?.released_at is not none
       and after.items.get((order_id, sign_id))?.sign == now?.sign
   })
+}
+
+pub fn removal_is_ordered(before: State, after: State) -> Bool {
+  after.signs.all_changes(before.signs, (sign_id, was, _) => {
+    was?.order_id is none or releases_removal_of(before, after, sign_id)
+  })
+}
+
+fn releases_removal_of(before: State, after: State, sign_id: Str) -> Bool {
+  not after.orders.all_changes(before.orders, (order_id, _, now) => {
+    now?.released_at is none
+      or after.items.all().under(order_id).values().all(item => item.removes != sign_id)
+  })
+}
+
+pub fn released_signs_lead_there(before: State, after: State) -> Bool {
+  has_same_layout(before, after) or after.broken_trips().is_empty()
 }

@@ -4,6 +4,7 @@ import server/http { Request, Response }
 import server/verbs { Verbs }
 import ./access { Appointed }
 import ./network { BadMap, Network }
+import ./report
 import ./road_map { RoadMap }
 import ./state { database }
 
@@ -33,7 +34,7 @@ fn supply(caller: Appointed, request: Request, map: RoadMap) -> Response {
 
     _ = Network.of(map) catch flaw { fail explain(flaw) }
     state.replace_map(map)
-    http.empty(204)
+    report.unless_trips_break(state, http.empty(204))
   })
 }
 

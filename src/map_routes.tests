@@ -37,3 +37,29 @@ test "only a clerk supplies the map, and only appointed people see it" with scen
     expect shop.sign_up("stranger").get("/map").text_at("error") == "not_appointed"
   })
 }
+
+test "a road can be closed only once the released signs go another way" with scenarios {
+  with_shop(people => {
+    first = people.release(people.approved_order()).text_at("make.0.id")
+    var closed = county.map()
+    _ = closed.roads.swap_remove("bd")
+    expect people.clerk.put("/map", json.encode(closed)).text_at("problems.0.fault") == "no_road"
+    expect json.decode<RoadMap>(people.elm.get("/map").body) == county.map()
+
+    by_c = [county.sign("ab>b", "Millbrook", :ahead, 7), county.sign("bc>c", "Millbrook", :left, 4)]
+    detour = people.place_order(by_c, [first])
+    for item in detour.items { expect shop.approve(people.elm, item).status() == 200 }
+    expect people.release(detour).status() == 201
+    expect people.clerk.put("/map", json.encode(closed)).status() == 204
+  })
+}
+
+test "a road can be measured again, and a mileage that's then wrong is listed" with scenarios {
+  with_shop(people => {
+    expect people.release(people.approved_order()).status() == 201
+    var longer = county.map()
+    longer.roads["bd"] = county.road("b", "d", :n, 4).1
+    expect people.clerk.put("/map", json.encode(longer)).status() == 204
+    expect people.clerk.get("/problems").json_at("problems.0.actual_miles") == "8.00"
+  })
+}

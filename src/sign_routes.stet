@@ -45,7 +45,7 @@ fn record(caller: Appointed, request: Request, sign: Sign) -> Response {
     state.require_on_map(sign.position)
     id = tx.new_id()
     state.signs.insert(id, Standing { sign })
-    Created(SignView { id, sign }).respond()
+    report.unless_trips_break(state, Created(SignView { id, sign }).respond())
   })
 }
 
@@ -53,8 +53,11 @@ fn record(caller: Appointed, request: Request, sign: Sign) -> Response {
 fn forget(caller: Appointed, request: Request, id: Str) -> Response {
   database.write(request, caller.by, (state, tx) => {
     access.require_clerk(state, tx)
-    _ = error.found(state.signs.get(id))
+    if error.found(state.signs.get(id)).order_id is not none {
+      fail error.conflict("Only an order can remove a released sign.", code: "released")
+    }
+
     state.signs.remove(id)
-    http.empty(204)
+    report.unless_trips_break(state, http.empty(204))
   })
 }

@@ -43,3 +43,19 @@ test "a sign needs a position on the map, and a line" with scenarios {
     expect people.clerk.post("/signs", blank).text_at("field") == "lines"
   })
 }
+
+test "the record can't be changed so as to break a released sign's trip" with scenarios {
+  with_shop(people => {
+    relied_on = people.record(second_turn)
+    placed = people.place_order([first_turn])
+    _ = shop.approve(people.elm, placed.items[0])
+    released = people.release(placed).text_at("make.0.id")
+    expect people.clerk.delete("/signs/{released}").text_at("error") == "released"
+    expect people.clerk.delete("/signs/{relied_on}").text_at("error") == "breaks_released_signs"
+
+    refusal = people.clerk.post("/signs", json.encode(county.sign("bd>d", "Millbrook", :right, 9)))
+    expect refusal.status() == 409 and refusal.text_at("problems.0.sign") == released
+    expect refusal.text_at("problems.0.fault") == "distance_increases"
+    expect people.clerk.get("/signs").int_at("signs.size") == 2
+  })
+}

@@ -68,6 +68,12 @@ pub fn State.layout(self) -> Layout {
   Layout(roads, Map.of(@signs.all().to_list(), ((id, standing)) => (id, standing.sign)))
 }
 
+// The ways in which released signs would lead drivers astray. A saved state has none.
+pub fn State.broken_trips(self) -> List<audit.Problem> {
+  released = @signs.all().to_list().filter(((_, standing)) => standing.order_id is not none)
+  @layout().broken_trips(Set.of(released.map(((id, _)) => id)))
+}
+
 // Returns an order's items with their ids, oldest first.
 pub fn State.items_of(self, order_id: Str) -> List<(Text, Item)> {
   @items.all().under(order_id).to_list().map((((_, item_id), item)) => (item_id, item))
@@ -174,6 +180,14 @@ pub State is saved_state.Stored {
     proved require is_final
 
     tx.guard_rule("an order is released whole", invariants.release_is_whole(before, after))
+    tx.guard_rule(
+      "a released sign comes down only by an order",
+      invariants.removal_is_ordered(before, after),
+    )
+    tx.guard_rule(
+      "released signs lead to their places",
+      invariants.released_signs_lead_there(before, after),
+    )
 
     // A check follows every sign, so this bounds how long one takes.
     tx.guard_rule(

@@ -127,3 +127,17 @@ test "a released order never changes" {
   expect broken_rule(before, "cleo", state => state.orders.remove("o")) == rule
   expect broken_rule(before, "cleo", state => state.items.remove(("o", "i"))) == rule
 }
+
+test "a released sign comes down only by an order" {
+  expect broken_rule(with_released_order(), "cleo", state => state.signs.remove("i"))
+    == "a released sign comes down only by an order"
+}
+
+test "released signs lead to their places" {
+  (before, rule) = (with_released_order(), "released signs lead to their places")
+  expect broken_rule(before, "cleo", state => state.places.put("Ashby", "s")) is none
+  expect broken_rule(before, "cleo", state => state.places.put("Millbrook", "s")) == rule
+  expect broken_rule(before, "cleo", state => state.roads.remove("de")) == rule
+  twin = Standing { sign: county.second_turn }
+  expect broken_rule(before, "cleo", state => state.signs.put("twin", twin)) == rule
+}
