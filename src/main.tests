@@ -1,0 +1,58 @@
+// These tests find each route by themselves, including any that's added later.
+import json
+import server/access_test { Customer }
+import server/request_search
+import server/scenarios
+import ./county { first_turn, second_turn }
+import ./road_map { Arrow }
+import ./shop { People, with_server }
+import ./state { Official }
+
+// Makes one person in each role, and sends a working request to each route.
+fn set_up(name: Str) -> Customer {
+  people = People {
+    clerk: shop.appoint("{name}-clerk", :clerk),
+    elm: shop.appoint("{name}-elm", :official(Official { township: "Elm" })),
+    oak: shop.appoint("{name}-oak", :official(Official { township: "Oak" })),
+  }
+
+  clerk = people.clerk
+  expect clerk.put("/map", json.encode(county.map())).status() == 204
+  worn = people.record(county.sign("de>e", "Fenwick", :ahead, 2))
+  removal = people.place_order([], [worn])
+  expect shop.approve(people.oak, removal.items[0]).status() == 200
+  expect people.release(removal).status() == 201
+
+  _ = people.record(county.sign("bc>b", "Ashby", :ahead, 1))
+  draft = people.place_order([second_turn])
+  _ = clerk.post("{draft.path}/items", json.object().put("make", first_turn).finish())
+  _ = clerk.put(draft.items[0], json.encode(county.sign("de>e", "Millbrook", :left, 1.25)))
+  _ = people.oak.post("{draft.items[0]}/rejection", `{"revision":2,"reason":"Say 1."}`)
+  _ = people.place_order(Arrow.all.map(arrow => county.sign("ce>e", "Fenwick", arrow, 2)))
+  _ = people.approved_order()
+
+  stranger = shop.sign_up("{name}-stranger")
+  Customer {
+    people: [clerk, people.oak, people.elm, stranger],
+    staff: [shop.log_in("admin")],
+    staff_only: ["/roles/*"],
+    refused: [
+      (stranger, "/* except /join /login /logout /healthz"),
+      (clerk, "POST /orders/:order_id/items/:item_id/*"),
+      (people.oak, "POST PUT DELETE /* except /join /login /logout {decisions}"),
+    ],
+  }
+}
+
+const decisions =
+  "/orders/:order_id/items/:item_id/approval /orders/:order_id/items/:item_id/rejection"
+
+test "each route refuses the roles that it isn't for" with scenarios {
+  set_time_limit(10m)
+  access_test.run(with_server, set_up, [:shared("/*")])
+}
+
+test "no sequence of requests breaks a rule or panics" (seed: request_search.Seed) with scenarios {
+  set_time_limit(5m)
+  request_search.run(with_server, seed, set_up)
+}
