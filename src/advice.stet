@@ -11,7 +11,7 @@ pub data NeededSign { position: Position, arrow: Arrow, miles: Miles }
 // Returns the turns that a lost driver would have to be told about, to get from the last sign that
 // they obeyed to their place by the shortest way. It's empty if no sign further on could help.
 pub fn needed_signs(layout: Layout, problem: Problem) -> List<NeededSign> {
-  if problem.finding.fault is not :stranded | :looped | :distance_increases { return [] }
+  if problem.finding.fault is not :stranded | :looped | :distance_increases | :too_far { return [] }
 
   roads = layout.network
   sign = layout.signs.get(problem.sign_id) else panic("the problem is from this layout")
@@ -51,6 +51,8 @@ fn shortest_way(roads: Network, from: Size, goal: Size, driven: [Size]) -> List<
   if passed.has(first) { return none }
 
   var search = graph.Search.new(roads.exits.size)
+
+  // allow(slow-guard): the list has one step.
   search.start([graph.Step { to: first, cost: 0 }])
   while search.next() is some((junction, _)) {
     if junction == goal {

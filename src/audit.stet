@@ -17,6 +17,7 @@ pub type Fault =
   | looped
   | named_twice
   | distance_increases
+  | too_far
   | wrong_miles
 
 // What's wrong with one line, and where a driver finds that out. `actual_miles` is for
@@ -74,8 +75,11 @@ pub fn Layout.problems(self) -> List<Problem> {
 pub fn Layout.problems_since(self, before: Layout) -> List<Problem> {
   claim every problem in @problems() { result.has(problem) or before.problems().has(problem) }
 
+  problems = @problems()
+  if problems.is_empty() { return problems }
+
   known = Set.of(before.problems())
-  @problems().filter(problem => not known.has(problem))
+  problems.filter(problem => not known.has(problem))
 }
 
 // Returns the problems of the signs in `ids` that are worse than a wrong mileage.
@@ -138,6 +142,7 @@ table fault_of(end: trip.End) -> Fault? {
   :looped             => :looped
   :named_twice        => :named_twice
   :distance_increases => :distance_increases
+  :too_far            => :too_far
 }
 
 spec fn Layout.leads_to(self, from: Position, place: Str) -> Bool {

@@ -18,11 +18,16 @@ import ./state { admin_role, database }
 
 fn add_routes(edit router: http.Router<Text>) {
   accounts.add_routes(edit router)
-  map_routes.add_routes(edit router)
-  sign_routes.add_routes(edit router)
-  order_routes.add_routes(edit router)
-  approval_routes.add_routes(edit router)
-  release_routes.add_routes(edit router)
+
+  // These may follow every sign on the map.
+  router.with(http.Options { cpu: 1s }, group => {
+    map_routes.add_routes(edit group)
+    sign_routes.add_routes(edit group)
+    order_routes.add_routes(edit group)
+    approval_routes.add_routes(edit group)
+    release_routes.add_routes(edit group)
+  })
+
   router.health("/healthz", () => true)
 }
 

@@ -78,5 +78,6 @@ table message(fault: Fault) -> Str {
   :looped             => "The driver comes back to a junction that they have passed."
   :named_twice        => "The place is named more than once here."
   :distance_increases => "The distance here is greater than on the sign before."
+  :too_far            => "The driver has passed 500 junctions, and still isn't there."
   :wrong_miles        => "The distance is more than half a mile off."
 }

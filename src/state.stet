@@ -71,6 +71,7 @@ pub fn State.layout(self) -> Layout {
 // The ways in which released signs would lead drivers astray. A saved state has none.
 pub fn State.broken_trips(self) -> List<audit.Problem> {
   released = @signs.all().to_list().filter(((_, standing)) => standing.order_id is not none)
+  if released.is_empty() { return [] }
   @layout().broken_trips(Set.of(released.map(((id, _)) => id)))
 }
 

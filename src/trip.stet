@@ -2,6 +2,9 @@
 import ./network { Network }
 import ./road_map { Arrow, Distance }
 
+// A write may have to follow every sign, and the store gives it about a second to do that.
+const max_junctions = 500
+
 pub data Pointer { arrow: Arrow, miles: Distance }
 
 // What the signs on one approach say about one place.
@@ -14,7 +17,7 @@ pub fn Guide.post(edit self, approach: Size, pointer: Pointer) {
   @posted[approach] = if @posted.has(approach) { :twice } else { :once(pointer) }
 }
 
-pub type End = arrived | stranded | no_road | looped | named_twice | distance_increases
+pub type End = arrived | stranded | no_road | looped | named_twice | distance_increases | too_far
 
 // `route` is the approaches that were driven, from the first sign's to the one where it ended.
 pub data Trip { route: List<Size>, end: End }
@@ -24,9 +27,11 @@ pub fn follow(network: Network, guide: Guide, start: Size) -> Trip {
   claim result.route.first() == start
   claim if result.end is :arrived { leads_there(network, guide, result.route) }
 
-  // No good sign is turned down.
+  // No good trip of up to 500 junctions is turned down.
   claim every good: List<Size> {
-    if good.first() == start and leads_there(network, guide, good) { result.end is :arrived }
+    if good.first() == start and leads_there(network, guide, good) and good.size <= 500 {
+      result.end is :arrived
+    }
   }
 
   var route = List<Size>(), is_passed = List.filled(network.exits.size, false)
@@ -87,6 +92,7 @@ pub fn follow(network: Network, guide: Guide, start: Size) -> Trip {
     }
 
     if junction == guide.goal { return Trip { route, end: :arrived } }
+    if route.size == max_junctions { return Trip { route, end: :too_far } }
     approach = network.turn(approach, pointer?.arrow else :ahead)
       else return Trip { route, end: if pointer is none { :stranded } else { :no_road } }
   }

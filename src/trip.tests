@@ -40,3 +40,17 @@ test "two signs for the place on one approach end the trip" {
   expect drive([("ab>b", :left, 6), ("de>e", :left, 1), ("de>e", :right, 1)])
     == ("bde", :named_twice)
 }
+
+test "a trip can have 500 junctions, counting both ends" {
+  stretches = List.filled_by(501, i => county.road("j{i}", "j{i + 1}", :e, 1))
+  map = road_map.RoadMap {
+    roads: Map.of_pairs(stretches),
+    places: Map.of_pairs([("Near", "j500"), ("Far", "j501")]),
+  }
+
+  highway = Network.of(map)
+  for (place, end) in [("Near", End.arrived), ("Far", End.too_far)] {
+    guide = Guide { goal: highway.junction_of(place) else panic("it's on the map") }
+    expect follow(highway, guide, 0).end == end
+  }
+}
