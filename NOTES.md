@@ -13,3 +13,19 @@
 4. No sign on my township's roads is made or listed for removal unless my township approved it.
 5. If a sign's text, arrow or position changes, our approval is canceled. We never approve a version that we haven't seen.
 6. An order is released whole and once, with the old signs to remove, and never changes afterward.
+
+## Other rules
+- All roads are two-way. Two can't leave a junction by the same compass point, and none has both ends at one junction. A road has one township, so one that crosses a township line needs a junction there.
+- Straight on is the road exactly opposite. Where just two roads meet, it's the other one, however it bends.
+- A sign's distance is counted from its junction, along the way that the signs lead, which needn't be the shortest.
+- Places are matched whatever their case. Roads, junctions and townships are matched exactly.
+- A name has up to 80 characters. A distance is from 0.01 to 9,999 miles, with up to two decimals.
+- Existing signs are recorded even if they're wrong, and drivers obey them like any other. An old sign's problem holds up an order only if the order changes it without curing it.
+- Several signs can share a position if they name different places. An order never removes a sign that it doesn't list.
+- A released sign counts as standing at once, and a removed one as gone. Installation isn't tracked.
+- A new map or a newly recorded sign may make a released sign's mileage wrong. That's accepted, and listed under /problems.
+- Saving a sign unchanged keeps its approval, and so does changing another item. Changing it back doesn't restore one.
+- A township can change its decision until the release. The decision stands if its official is dismissed, but counts only while the road is that township's.
+- An item is `obsolete` if its position has left the map, or the sign that it removes is gone. It has to be corrected or dropped before the release.
+- An empty order can't be released.
+- A person has one role. The administrator can give themselves one too.

@@ -1,5 +1,9 @@
 // A sign shop's service, which checks destination signs against a road map and collects each
 // township's approval. NOTES.md lists the rules that must always hold.
+//
+// network.stet numbers the map, trip.stet drives one trip on it, audit.stet checks each sign by its
+// trip, and advice.stet finds the signs that are missing. state.stet has the stored data,
+// invariants.stet the rules for changing it, and access.stet says who may do what.
 import cores
 import settings
 import system
