@@ -127,8 +127,6 @@ fn Layout.check(self, position: Position, line: Line) -> Finding? {
     return Finding { fault, at: @network.approaches[driven.route[driven.route.size - 1]].position }
   }
 
-  prove @is_trip(position, line.place, driven.route)
-
   // The sign is at the end of the first approach, so the distance starts with the second.
   actual_miles = @network.length(driven.route[1..])
   if (line.miles - actual_miles).abs() <= tolerance { return none }

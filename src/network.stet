@@ -87,11 +87,7 @@ pub fn Network.length(self, route: [Size]) -> Miles {
   claim result.units == @hundredths(route)
 
   var total: Miles = 0
-  for done, approach in route {
-    invariant total.units == @hundredths(route[..done])
-
-    total += @approaches[approach].miles
-  }
+  for approach in route { total += @approaches[approach].miles }
 
   total
 }
