@@ -17,14 +17,15 @@ fn has_same_layout(before: State, after: State) -> Bool {
     and after.signs.all_changes(before.signs, (_, _, _) => false)
 }
 
+// Taking a decision away is deciding too, unless it goes because the sign has changed.
 pub fn township_decides(before: State, after: State, tx: Tx) -> Bool {
   after.items.all_changes(before.items, (_, was, now) => {
     item = now else return true
-    decision = item.decision else return true
-    if decision == was?.decision { return true }
+    if item.decision == was?.decision { return true }
+    if item.decision is none and item.sign != was?.sign { return true }
     before.roles.get(tx.user_id) is some(:official(official))
-      and official.township == decision.township
-      and before.roads.get(item.sign.position.road)?.township == decision.township
+      and before.roads.get(item.sign.position.road)?.township == official.township
+      and (item.decision is none or item.decision?.township == official.township)
   })
 }
 

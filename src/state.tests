@@ -79,6 +79,27 @@ test "only a road's township decides on its signs" {
   ) == "only a road's township decides on its signs"
 }
 
+test "nobody else erases a township's decision, even under a new revision" {
+  var before = with_approved_order()
+  verdict = each(order.Verdict.approved, :rejected("It's gravel."))
+  edit_item(edit before, item => if edit item.decision is some(made) { made.verdict = verdict })
+
+  added_revisions = each(0, 1)
+  broken = broken_rule(before, each("ellen", "cleo", "admin"), state => {
+    edit_item(edit state, item => {
+      item.decision = none
+      item.revision += added_revisions
+    })
+  })
+
+  expect broken == "only a road's township decides on its signs"
+}
+
+test "an official decides only in their own township's name" {
+  expect broken_rule(with_order(), "oscar", state => approve_for(edit state, "Elm"))
+    == "only a road's township decides on its signs"
+}
+
 test "a changed sign has a new revision and no approval" {
   before = with_approved_order()
   changed = county.sign("de>e", "Millbrook", :left, 1.25)
