@@ -57,13 +57,16 @@ pub fn release_is_final(before: State, after: State) -> Bool {
     })
 }
 
-// A release carries out each of its items, and no other sign can pass for a released one.
+// A release carries out each of its items, and no other sign can pass for a released one. A removal
+// is approved by the item's copy of the sign, so that has to be the sign that comes down.
 pub fn release_is_whole(before: State, after: State) -> Bool {
   all_carried_out = after.orders.all_changes(before.orders, (order_id, _, now) => {
     now?.released_at is none
       or after.items.all().under(order_id).to_list().all((((_, item_id), item)) => {
         match item.removes {
-          some(sign_id) => before.signs.has(sign_id) and not after.signs.has(sign_id)
+          some(sign_id) => {
+            before.signs.get(sign_id)?.sign == item.sign and not after.signs.has(sign_id)
+          }
           none => after.signs.get(item_id) == Standing { sign: item.sign, order_id }
         }
       })
@@ -80,6 +83,16 @@ pub fn removal_is_ordered(before: State, after: State) -> Bool {
   after.signs.all_changes(before.signs, (sign_id, was, _) => {
     was?.order_id is none or releases_removal_of(before, after, sign_id)
   })
+}
+
+pub fn release_removes_only_listed(before: State, after: State) -> Bool {
+  not is_release(before, after) or after.signs.all_changes(before.signs, (sign_id, was, _) => {
+    was is none or releases_removal_of(before, after, sign_id)
+  })
+}
+
+fn is_release(before: State, after: State) -> Bool {
+  not after.orders.all_changes(before.orders, (_, _, now) => now?.released_at is none)
 }
 
 fn releases_removal_of(before: State, after: State, sign_id: Str) -> Bool {

@@ -186,6 +186,10 @@ pub State is saved_state.Stored {
       invariants.removal_is_ordered(before, after),
     )
     tx.guard_rule(
+      "a release removes only the signs that it lists",
+      invariants.release_removes_only_listed(before, after),
+    )
+    tx.guard_rule(
       "released signs lead to their places",
       invariants.released_signs_lead_there(before, after),
     )

@@ -143,6 +143,37 @@ test "an order is released whole" {
   expect broken_rule(before, "cleo", state => state.carry_out("o")) == "an order is released whole"
 }
 
+// Oak has approved taking down the sign "worn", and was shown it as `shown`.
+fn with_approved_removal(worn: Sign, shown: Sign) -> State {
+  var state = with_approved_order()
+  state.signs.put("worn", Standing { sign: worn })
+  edit_item(edit state, item => item = Item { ..item, sign: shown, removes: "worn" })
+  state
+}
+
+test "the sign that comes down is the one that its township was shown" {
+  (in_elm, in_oak) = (county.first_turn, county.second_turn)
+  expect broken_rule(with_approved_removal(in_oak, in_oak), "cleo", release_unchecked) is none
+  expect broken_rule(with_approved_removal(in_elm, in_oak), "cleo", release_unchecked)
+    == "an order is released whole"
+}
+
+test "a release removes only the signs that it lists" {
+  rule = "a release removes only the signs that it lists"
+  var before = with_approved_order()
+  before.signs.put("worn", Standing { sign: county.sign("bc>b", "Ashby", :ahead, 1) })
+  expect broken_rule(before, "cleo", release_unchecked) is none
+  expect broken_rule(before, "cleo", state => state.signs.remove("worn")) is none
+  expect broken_rule(before, "cleo", state => {
+    release_unchecked(edit state)
+    state.signs.remove("worn")
+  }) == rule
+
+  // The new sign would be stored over this one.
+  before.signs.put("i", Standing { sign: county.first_turn })
+  expect broken_rule(before, "cleo", release_unchecked) == rule
+}
+
 test "a released order never changes" {
   (before, rule) = (with_released_order(), "a released order never changes")
   expect broken_rule(before, "cleo", state => state.orders.remove("o")) == rule
