@@ -1,5 +1,6 @@
 import ./county { at }
-import ./model
+import ./model { World }
+import ./names { Name }
 import ./sign { Sign }
 
 // Returns the advice about the first of these signs.
@@ -77,4 +78,61 @@ fn advised_trip(layout: Layout, problem: Problem, needed: [NeededSign]) -> trip.
 
   sign = try layout.signs.get(problem.sign_id)
   trip.follow(layout.network, guide, try layout.network.approach_at(sign.position))
+}
+
+test "each advised mileage is the distance then driven, and no way from there is shorter" {
+  set_time_limit(120s)
+  var advised = 0, later_signs = 0
+  for seed in 0..2_000 {
+    world = model.random_world(seed)
+    layout = Layout(Network.of(world.map), world.signs)
+    for problem in layout.problems() {
+      needed = needed_signs(layout, problem)
+      if needed.is_empty() { continue }
+
+      place = problem.place.lower_ascii()
+      legs = advised_legs(world, world.signs[problem.sign_id].position, place, needed)
+      for NeededSign { position, miles, .. } in needed {
+        reached = legs.find_where(leg => leg.from == position) else panic("it's off the trip")
+        expect miles.units == legs[reached..].sum(leg => leg.miles.units)
+        passed = legs[..reached].map(leg => leg.from.junction)
+        expect miles == least_miles(world, position, world.map.places[place], passed)
+      }
+
+      advised += needed.size
+      later_signs += needed.size - 1
+    }
+  }
+
+  expect advised > 500 and later_signs > 50
+}
+
+data Leg { from: Position, miles: Miles }
+
+// Drives on the plain model, with the advised signs in place of those that stand there.
+fn advised_legs(world: World, start: Position, place: Str, needed: [NeededSign]) -> List<Leg> {
+  var legs = List<Leg>(), from = copy start
+  while from.junction != world.map.places[place] {
+    expect not legs.any(leg => leg.from.junction == from.junction)
+    arrow = needed.first_where(one => one.position == from)?.arrow
+      else world.lines_at(from, place).first()?.arrow
+      else :ahead
+    (next, miles) = world.drive(from, arrow) else panic("the driver is stranded")
+    legs.push(Leg { from, miles })
+    from = next
+  }
+
+  legs
+}
+
+// Tries every way to `goal` that stays clear of the junctions in `passed`.
+fn least_miles(world: World, from: Position, goal: Str, passed: List<Name>) -> Miles? {
+  if passed.has(from.junction) { return none }
+  if from.junction == goal { return 0 }
+  Arrow.all
+    .filter_map(arrow => {
+      (next, miles) = try world.drive(from, arrow)
+      miles + try least_miles(world, next, goal, passed + [from.junction])
+    })
+    .min()
 }

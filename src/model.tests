@@ -31,7 +31,7 @@ table angle(arrow: Arrow) -> Int {
   :sharp_right => 315
 }
 
-fn World.drive(self, from: Position, arrow: Arrow) -> (Position, Miles)? {
+pub fn World.drive(self, from: Position, arrow: Arrow) -> (Position, Miles)? {
   var behind = 0, ways = List<(Int, Position, Miles)>()
   for name, road in @map.roads {
     for (near, far) in [(road.from, road.to), (road.to, road.from)] {
@@ -55,6 +55,14 @@ fn World.drive(self, from: Position, arrow: Arrow) -> (Position, Miles)? {
   none
 }
 
+// `place` is in lower case.
+pub fn World.lines_at(self, at: Position, place: Str) -> List<Line> {
+  @signs.values()
+    .filter(sign => sign.position == at)
+    .flat_map(sign => sign.lines)
+    .filter(line => line.place.lower_ascii() == place)
+}
+
 fn World.finding(self, start: Position, first: Line) -> Finding? {
   var at = copy start, passed = List<Text>(), seen = List<Miles>(), driven: Miles = 0
   if not (@map.roads.get(at.road) is some(road)
@@ -68,10 +76,7 @@ fn World.finding(self, start: Position, first: Line) -> Finding? {
   loop {
     if passed.has(at.junction) { return Finding { fault: :looped, at } }
     passed.push(at.junction)
-    lines = @signs.values()
-      .filter(sign => sign.position == at)
-      .flat_map(sign => sign.lines)
-      .filter(line => line.place.lower_ascii() == place)
+    lines = @lines_at(at, place)
     if lines.size > 1 { return Finding { fault: :named_twice, at } }
     for line in lines { seen.push(line.miles) }
     if not seen.reversed().is_sorted() { return Finding { fault: :distance_increases, at } }
