@@ -1,5 +1,8 @@
 // A road map that has been checked and numbered, so that a trip looks up no names.
+part proofs/network
+
 import unicode
+import ./driving { end_ahead, end_behind }
 import ./road_map { Arrow, Direction, Distance, Miles, Position, Road, RoadEnd, RoadMap }
 import ./names { Name }
 
@@ -28,15 +31,43 @@ pub type BadMap =
 pub fn place_key(place: Str) -> Text { unicode.name_key(place) }
 
 pub fn Network.of(map: RoadMap) -> Network {
+  claim if succeeds { result.numbers(map) }
+  claim if driving.is_good_map(map) { succeeds }
+
   var network = Network {}
   for name, road in map.roads {
+    invariant network.has_only_roads_of(map) and network.place_junctions.is_empty()
+    invariant every position: Position {
+      network.approach_numbers.has(position)
+        == (end_ahead(map, position) is not none and not _rest.has(position.road))
+    }
+
     if road.from.junction == road.to.junction { fail BadMap.circular_road(name) }
+    prove end_behind(map, Position { road: name, junction: road.to.junction }) == road.from
+    prove end_behind(map, Position { road: name, junction: road.from.junction }) == road.to
     network.add_approach(name, road.miles, road.from, road.to)
     network.add_approach(name, road.miles, road.to, road.from)
   }
 
   for place, junction in map.places {
+    invariant every name, at in map.places {
+      if not _rest.has(name) {
+        network.junction_numbers.get(at) is some(number)
+          and network.place_junctions.get(place_key(name)) == number
+      }
+    }
+
+    invariant every known, _ in network.place_junctions {
+      any name, _ in map.places { not _rest.has(name) and place_key(name) == known }
+    }
+
     key = place_key(place)
+    prove every position: Position {
+      if end_ahead(map, position)?.junction == junction { network.junction_numbers.has(junction) }
+    } by {
+      prove network.approach_numbers.has(position)
+    }
+
     if network.place_junctions.has(key) { fail BadMap.repeated_place(place) }
     network.place_junctions[key] =
       network.junction_numbers.get(junction) else fail BadMap.place_off_map(place)
@@ -46,6 +77,24 @@ pub fn Network.of(map: RoadMap) -> Network {
 }
 
 fn Network.add_approach(edit self, road: Name, miles: Distance, from: RoadEnd, to: RoadEnd) {
+  spec added = Position { road, junction: to.junction }
+  claim every map: RoadMap {
+    if (old self).has_only_roads_of(map) and has_road(map, road, miles, from, to) {
+      if succeeds {
+        @has_only_roads_of(map)
+      } else {
+        any position, _ in old @approach_numbers { end_behind(map, position) == from }
+      }
+    }
+  }
+
+  claim every position: Position {
+    if succeeds {
+      @approach_numbers.has(position)
+        == (position == added or (old @approach_numbers).has(position))
+    }
+  }
+
   start = @number_junction(from.junction)
   junction = @number_junction(to.junction)
   if @exits[start].any(exit => exit.direction == from.leaves) { fail BadMap.shared_direction(road) }

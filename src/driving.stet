@@ -1,0 +1,80 @@
+// What the spec means by following the signs, in terms of the roads and signs as they're stored.
+// The check is proved against this, so it calls none of the check's code. Nothing here runs.
+import unicode
+import ./road_map { Arrow, Direction, Position, RoadEnd, RoadMap }
+
+// The end of the road that a driver at `position` is about to reach, or none if it's off the map.
+pub spec fn end_ahead(map: RoadMap, position: Position) -> RoadEnd? {
+  road = try map.roads.get(position.road)
+  if road.to.junction == position.junction { return road.to }
+  if road.from.junction == position.junction { road.from } else { none }
+}
+
+// The end that they came from.
+pub spec fn end_behind(map: RoadMap, position: Position) -> RoadEnd? {
+  road = try map.roads.get(position.road)
+  if road.to.junction == position.junction { return road.from }
+  if road.from.junction == position.junction { road.to } else { none }
+}
+
+// Whether `next` is on one of the other roads that leave the junction at `from`.
+pub spec fn is_way_on(map: RoadMap, from: Position, next: Position) -> Bool {
+  next.road != from.road and end_behind(map, next)?.junction == from.junction
+}
+
+// Whether `arrow` sends a driver from `from` to `next`. Straight on is the road exactly opposite,
+// or the only way on.
+pub spec fn turns_onto(map: RoadMap, from: Position, arrow: Arrow, next: Position) -> Bool {
+  (some(behind), some(ahead)) = (end_ahead(map, from), end_behind(map, next)) else return false
+  is_way_on(map, from, next) and (
+    bearing(ahead.leaves) == (bearing(behind.leaves) + angle(arrow)) % 360
+      or (arrow is :ahead and every way: Position { not is_way_on(map, from, way) or way == next })
+  )
+}
+
+pub spec fn bearing(direction: Direction) -> Int {
+  match direction {
+    :n => 0
+    :ne => 45
+    :e => 90
+    :se => 135
+    :s => 180
+    :sw => 225
+    :w => 270
+    :nw => 315
+  }
+}
+
+// Measured clockwise from the road behind the driver.
+pub spec fn angle(arrow: Arrow) -> Int {
+  match arrow {
+    :sharp_left => 45
+    :left => 90
+    :bear_left => 135
+    :ahead => 180
+    :bear_right => 225
+    :right => 270
+    :sharp_right => 315
+  }
+}
+
+pub spec fn is_same_place(one: Str, other: Str) -> Bool {
+  unicode.name_key(one) == unicode.name_key(other)
+}
+
+pub spec fn is_at(map: RoadMap, place: Str, junction: Str) -> Bool {
+  any name, at in map.places { is_same_place(name, place) and at == junction }
+}
+
+// No road has both ends at one junction, no two leave a junction the same way, and each place is
+// named once, at the end of some road.
+pub spec fn is_good_map(map: RoadMap) -> Bool {
+  (every _, road in map.roads { road.from.junction != road.to.junction })
+    and (every one: Position, other: Position {
+      if end_behind(map, one) is some(end) and end_behind(map, other) == end { one == other }
+    })
+    and every place, junction in map.places {
+      (any position: Position { end_ahead(map, position)?.junction == junction })
+        and every other, _ in map.places { other == place or not is_same_place(other, place) }
+    }
+}
