@@ -48,7 +48,7 @@ test "a driver who is given the advice gets there" {
   var helped = 0
   for seed in 0..2_000 {
     world = model.random_world(seed)
-    layout = Layout(Network.of(world.map), world.signs)
+    layout = Layout(world.map, world.signs)
     for problem in layout.problems() {
       needed = needed_signs(layout, problem)
       if needed.is_empty() { continue }
@@ -85,7 +85,7 @@ test "each advised mileage is the distance then driven, and no way from there is
   var advised = 0, later_signs = 0
   for seed in 0..2_000 {
     world = model.random_world(seed)
-    layout = Layout(Network.of(world.map), world.signs)
+    layout = Layout(world.map, world.signs)
     for problem in layout.problems() {
       needed = needed_signs(layout, problem)
       if needed.is_empty() { continue }

@@ -1,9 +1,12 @@
 // Checks every line of every sign against the roads and the other signs.
+part proofs/audit
+
+import ./driving
 import ./names { Name }
 import ./network { Network, place_key }
-import ./road_map { Miles, Position }
+import ./road_map { Miles, Position, RoadMap }
 import ./sign { Line, Sign }
-import ./trip { Guide, Pointer }
+import ./trip { Guide, Pointer, Posted }
 
 // The nearest whole mile is always close enough.
 const tolerance: Miles = 0.5
@@ -28,23 +31,68 @@ pub data Problem { sign_id: Text, place: Name, finding: Finding }
 
 // Roads with signs on them, as they are or as they would be after a change.
 pub type Layout {
+  pub readonly map: ProofOnly<RoadMap>,
   pub readonly network: Network,
   pub readonly signs: Map<Text, Sign>,  // by id
   guides: Map<Text, Guide>,  // by `place_key`, for each place on the map that a sign names
 }
+  claim @network.numbers(@map)
+  claim indexes(@guides, @network, driving.listed(@signs))
 
-pub fn Layout.new(take network: Network, take signs: Map<Text, Sign>) -> Layout {
-  var guides = Map<Text, Guide>()
-  for _, sign in signs {
-    approach = network.approach_at(sign.position) else continue
-    for line in sign.lines {
-      goal = network.junction_of(line.place) else continue
-      edit guide = guides.get_or_insert(place_key(line.place), Guide { goal })
-      guide.post(approach, Pointer { arrow: line.arrow, miles: line.miles })
-    }
+pub fn Layout.new(map: RoadMap, take signs: Map<Text, Sign>) -> Layout {
+  claim if succeeds {
+    identical(result.map, map) and identical(result.signs, old signs)
   }
 
-  Layout { network, signs, guides }
+  claim if driving.is_good_map(map) { succeeds }
+
+  network = Network.of(map)
+  var guides = Map<Text, Guide>()
+  spec all = driving.listed(signs)
+  spec var done = 0
+  for _, sign in signs {
+    invariant done == all.size - _rest.size() and 0 <= done <= all.size
+    invariant indexes(guides, network, all[..done])
+
+    prove identical(all[done], sign)
+    spec earlier = guides
+    post_lines(edit guides, network, sign)
+    proof index_grows(earlier, guides, network, map, all[..done], sign)
+    prove all[..done + 1] == all[..done] + [sign]
+    spec done += 1
+  }
+
+  Layout { map: proof_only(map), network, signs, guides }
+}
+
+fn post_lines(edit guides: Map<Text, Guide>, network: Network, sign: Sign) {
+  claim adds_lines(old guides, guides, network, sign.position, sign.lines)
+
+  approach = network.approach_at(sign.position) else return
+  for done, line in sign.lines {
+    invariant adds_lines(old guides, guides, network, sign.position, sign.lines[..done])
+
+    prove every key: Text {
+      driving.naming(sign.lines[..done + 1], key)
+        == driving.naming(sign.lines[..done], key)
+          + if key == place_key(line.place) { [line] } else { [] }
+    }
+
+    goal = network.junction_of(line.place) else continue
+    spec earlier = guides
+    edit guide = guides.get_or_insert(place_key(line.place), Guide { goal })
+    guide.post(approach, Pointer { arrow: line.arrow, miles: line.miles })
+    prove every key: Text, at: Size {
+      posted(guides, key, at)
+        == if key == place_key(line.place) and at == approach {
+          with_lines(posted(earlier, key, at), [line])
+        } else {
+          posted(earlier, key, at)
+        }
+    }
+
+    prove if has_right_goals(earlier, network) { has_right_goals(guides, network) }
+  }
 }
 
 pub fn Layout.guide_to(self, place: Str) -> read Guide? { @guides.get(place_key(place)) }

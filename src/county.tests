@@ -68,5 +68,5 @@ pub const second_turn: Sign = sign("de>e", "Millbrook", :left, 1)
 pub fn layout(signs: [Sign]) -> Layout {
   var by_id = Map<Text, Sign>()
   for number, posted in signs { by_id["{number}"] = posted }
-  Layout(roads(), by_id)
+  Layout(map(), by_id) catch _ { panic("the county's map is valid") }
 }

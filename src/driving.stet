@@ -2,6 +2,7 @@
 // The check is proved against this, so it calls none of the check's code. Nothing here runs.
 import unicode
 import ./road_map { Arrow, Direction, Position, RoadEnd, RoadMap }
+import ./sign { Line, Sign }
 
 // The end of the road that a driver at `position` is about to reach, or none if it's off the map.
 pub spec fn end_ahead(map: RoadMap, position: Position) -> RoadEnd? {
@@ -58,12 +59,11 @@ pub spec fn angle(arrow: Arrow) -> Int {
   }
 }
 
-pub spec fn is_same_place(one: Str, other: Str) -> Bool {
-  unicode.name_key(one) == unicode.name_key(other)
-}
+// Names that differ only in case have the same key. Below, a place is given by its key.
+pub spec fn key_of(name: Str) -> Text { unicode.name_key(name) }
 
-pub spec fn is_at(map: RoadMap, place: Str, junction: Str) -> Bool {
-  any name, at in map.places { is_same_place(name, place) and at == junction }
+pub spec fn is_at(map: RoadMap, place: Text, junction: Str) -> Bool {
+  any name, at in map.places { key_of(name) == place and at == junction }
 }
 
 // No road has both ends at one junction, no two leave a junction the same way, and each place is
@@ -75,6 +75,17 @@ pub spec fn is_good_map(map: RoadMap) -> Bool {
     })
     and every place, junction in map.places {
       (any position: Position { end_ahead(map, position)?.junction == junction })
-        and every other, _ in map.places { other == place or not is_same_place(other, place) }
+        and every other, _ in map.places { other == place or key_of(other) != key_of(place) }
     }
 }
+
+// The lines that a driver who's bound for `place` reads at `position`.
+pub spec fn lines_for(signs: [Sign], position: Position, place: Text) -> [Line] {
+  signs.flat_map(sign => if sign.position == position { naming(sign.lines, place) } else { [] })
+}
+
+pub spec fn naming(lines: [Line], place: Text) -> [Line] {
+  lines.filter(line => key_of(line.place) == place)
+}
+
+pub spec fn listed(signs: Map<Text, Sign>) -> [Sign] { signs.entry_list().map(entry => entry.value) }

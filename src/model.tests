@@ -3,7 +3,6 @@
 import random
 import ./audit { Finding, Layout, Problem }
 import ./names { Name }
-import ./network { Network }
 import ./road_map { Arrow, Direction, Miles, Position, Road, RoadEnd, RoadMap }
 import ./sign { Line, Sign }
 
@@ -153,7 +152,7 @@ test "the check agrees with the plain version, on worlds that have every kind of
   var faults = Set<audit.Fault>(), good_lines = 0
   for seed in 0..5_000 {
     world = random_world(seed)
-    problems = Layout(Network.of(world.map), world.signs).problems()
+    problems = Layout(world.map, world.signs).problems()
     expect problems == world.problems()
     faults.extend(problems.map(problem => problem.finding.fault))
     good_lines += world.signs.values().sum(sign => sign.lines.size) - problems.size

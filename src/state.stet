@@ -6,7 +6,6 @@ import server/store
 import ./audit { Layout }
 import ./invariants
 import ./names { Name }
-import ./network { Network }
 import ./order { Item, Order, Status }
 import ./road_map { Position, Road, RoadMap }
 import ./sign { Sign }
@@ -64,8 +63,8 @@ pub fn State.require_on_map(self, position: Position) {
 }
 
 pub fn State.layout(self) -> Layout {
-  roads = Network.of(@road_map()) catch _ { panic("a map is checked before it's saved") }
-  Layout(roads, Map.of(@signs.all().to_list(), ((id, standing)) => (id, standing.sign)))
+  signs = Map.of(@signs.all().to_list(), ((id, standing)) => (id, standing.sign))
+  Layout(@road_map(), signs) catch _ { panic("a map is checked before it's saved") }
 }
 
 // The ways in which released signs would lead drivers astray. A saved state has none.
