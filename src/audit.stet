@@ -1,7 +1,7 @@
 // Checks every line of every sign against the roads and the other signs.
 part proofs/audit
 
-import ./driving
+import ./driving { World, key_of }
 import ./names { Name }
 import ./network { Network, place_key }
 import ./road_map { Miles, Position, RoadMap }
@@ -135,7 +135,7 @@ pub fn Layout.broken_trips(self, ids: Set<Text>) -> List<Problem> {
   claim if result.is_empty() {
     every id, sign in @signs {
       if ids.has(id) {
-        every line in sign.lines { @leads_to(sign.position, line.place) }
+        every line in sign.lines { @world().leads_there(sign.position, line.place) }
       }
     }
   }
@@ -155,14 +155,23 @@ pub fn Layout.broken_trips(self, ids: Set<Text>) -> List<Problem> {
 
 fn Layout.check(self, position: Position, line: Line) -> Finding? {
   // A line that passes leads to its place, and is within half a mile of the distance driven.
-  claim if result is none {
-    any route: List<Size> {
-      @is_trip(position, line.place, route)
-        and -50 <= line.miles.units - @network.hundredths(route[1..]) <= 50
-    }
+  claim if result is none { @world().is_good(position, line) }
+  claim if result?.fault == :wrong_miles { @world().leads_there(position, line.place) }
+
+  // Every such line passes, and one that leads to its place has no fault but its mileage.
+  spec is_posted = @world().lines_at(position, key_of(line.place)).size > 0
+  claim if is_posted and @world().is_good(position, line) { result is none }
+  claim if is_posted and @world().leads_there(position, line.place) {
+    result is none or result?.fault == :wrong_miles
   }
 
-  claim if result?.fault == :wrong_miles { @leads_to(position, line.place) }
+  prove every route: List<Position> {
+    if is_posted and @world().is_trip(position, key_of(line.place), route) {
+      @is_driven(position, key_of(line.place), route)
+    }
+  } by {
+    trip_is_drive(self, position, key_of(line.place), route)
+  }
 
   start = @network.approach_at(position) else return Finding { fault: :off_map, at: position }
   guide = @guide_to(line.place) else return Finding { fault: :unknown_place, at: position }
@@ -174,6 +183,8 @@ fn Layout.check(self, position: Position, line: Line) -> Finding? {
   if fault_of(driven.end) is some(fault) {
     return Finding { fault, at: @network.approaches[driven.route[driven.route.size - 1]].position }
   }
+
+  proof drive_is_trip(self, position, key_of(line.place), guide, driven.route)
 
   // The sign is at the end of the first approach, so the distance starts with the second.
   actual_miles = @network.length(driven.route[1..])
@@ -191,12 +202,4 @@ table fault_of(end: trip.End) -> Fault? {
   :too_far            => :too_far
 }
 
-spec fn Layout.leads_to(self, from: Position, place: Str) -> Bool {
-  any route: List<Size> { @is_trip(from, place, route) }
-}
-
-spec fn Layout.is_trip(self, from: Position, place: Str, route: [Size]) -> Bool {
-  @guide_to(place) is some(guide)
-    and trip.leads_there(@network, guide, route)
-    and @network.approach_at(from) == route[0]
-}
+pub spec fn Layout.world(self) -> World { World { map: @map, signs: @signs } }

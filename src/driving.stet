@@ -4,6 +4,65 @@ import unicode
 import ./road_map { Arrow, Direction, Position, RoadEnd, RoadMap }
 import ./sign { Line, Sign }
 
+pub spec data World { map: RoadMap, signs: Map<Text, Sign> }
+
+// A driver who's bound for `place` gets there from `from`.
+pub spec fn World.leads_there(self, from: Position, place: Str) -> Bool {
+  any route: List<Position> { @is_trip(from, key_of(place), route) }
+}
+
+// They get there, and the line's mileage is within half a mile of what they drove.
+pub spec fn World.is_good(self, from: Position, line: Line) -> Bool {
+  any route: List<Position> {
+    @is_trip(from, key_of(line.place), route)
+      and -50 <= line.miles.units - hundredths(@map, route[1..]) <= 50
+  }
+}
+
+// `route` has the driver's position before each junction, from the first sign to the place.
+pub spec fn World.is_trip(self, from: Position, place: Text, route: [Position]) -> Bool {
+  opaque
+  2 <= route.size <= 500
+    and route[0] == from
+    and is_at(@map, place, route[route.size - 1].junction)
+    and @obeys_signs(place, route)
+    and has_no_loop(route)
+    and @never_increases(place, route)
+}
+
+// The driver never has two lines to choose from, and goes straight where they have none.
+pub spec fn World.obeys_signs(self, place: Text, route: [Position]) -> Bool {
+  (every i in 0..route.size { @lines_at(route[i], place).size <= 1 }) and every i in 1..route.size {
+    turns_onto(@map, route[i - 1], @lines_at(route[i - 1], place).first()?.arrow else :ahead, route[i])
+  }
+}
+
+pub spec fn has_no_loop(route: [Position]) -> Bool {
+  every j in 0..route.size {
+    every i in 0..j { route[i].junction != route[j].junction }
+  }
+}
+
+pub spec fn World.never_increases(self, place: Text, route: [Position]) -> Bool {
+  every j in 0..route.size {
+    every i in 0..j {
+      if @lines_at(route[i], place).first() is some(earlier) and @lines_at(route[j], place).first() is some(later) {
+        later.miles <= earlier.miles
+      }
+    }
+  }
+}
+
+pub spec fn World.lines_at(self, position: Position, place: Text) -> [Line] {
+  opaque
+  lines_for(listed(@signs), position, place)
+}
+
+// The length of the roads that these positions are on, in hundredths of a mile.
+pub spec fn hundredths(map: RoadMap, route: [Position]) -> Int {
+  route.sum(position => map.roads.get(position.road)?.miles.units else 0)
+}
+
 // The end of the road that a driver at `position` is about to reach, or none if it's off the map.
 pub spec fn end_ahead(map: RoadMap, position: Position) -> RoadEnd? {
   road = try map.roads.get(position.road)

@@ -24,13 +24,13 @@ pub data Trip { route: List<Size>, end: End }
 
 pub fn follow(network: Network, guide: Guide, start: Size) -> Trip {
   require start < network.approaches.size
-  claim result.route.first() == start
+  claim result.route.first() == start and result.route.size <= 500
   claim if result.end is :arrived { leads_there(network, guide, result.route) }
 
-  // No good trip of up to 500 junctions is turned down.
+  // No good trip of up to 500 junctions is turned down, and there's only one.
   claim every good: List<Size> {
     if good.first() == start and leads_there(network, guide, good) and good.size <= 500 {
-      result.end is :arrived
+      result.end is :arrived and result.route == good
     }
   }
 
@@ -44,6 +44,7 @@ pub fn follow(network: Network, guide: Guide, start: Size) -> Trip {
       route[0] == start and onward(network, guide, route[route.size - 1]) == approach
     }
 
+    invariant route.size < 500
     invariant obeys_signs(network, guide, route)
     invariant has_no_loop(network, route) and never_increases(guide, route)
     invariant every i in 0..route.size {

@@ -57,3 +57,161 @@ proof fn index_grows(
   require network.numbers(map)
   claim indexes(after, network, signs + [sign])
 }
+
+spec fn Layout.stands_for(self, numbered: [Size], route: [Position]) -> Bool {
+  numbered.size == route.size
+    and every i in 0..route.size { @network.approaches.get(numbered[i])?.position == route[i] }
+}
+
+// A route is a trip on the numbered map just when it's one on the stored roads and signs.
+proof fn trips_agree(
+  layout: Layout,
+  place: Text,
+  guide: Guide,
+  numbered: [Size],
+  route: [Position],
+) {
+  require layout.guides.get(place) is some(found) and identical(found, guide)
+  require layout.stands_for(numbered, route), 2 <= route.size <= 500
+  claim trip.leads_there(layout.network, guide, numbered)
+    == layout.world().is_trip(route[0], place, route)
+
+  spec roads = layout.network
+  spec world = layout.world()
+  prove every i in 0..route.size {
+    guide.posted.get(numbered[i]) == with_lines(none, world.lines_at(route[i], place))
+  } by {
+    guide_agrees(layout, place, guide, numbered[i])
+  }
+
+  prove every i in 1..route.size {
+    if world.lines_at(route[i - 1], place).size <= 1 {
+      (trip.onward(roads, guide, numbered[i - 1]) == numbered[i]) == driving.turns_onto(
+        layout.map,
+        route[i - 1],
+        world.lines_at(route[i - 1], place).first()?.arrow else :ahead,
+        route[i],
+      )
+    }
+  } by {
+    network.turn_is_right(
+      roads,
+      layout.map,
+      numbered[i - 1],
+      world.lines_at(route[i - 1], place).first()?.arrow else :ahead,
+      route[i],
+    )
+    network.approach_is_right(roads, layout.map, route[i], numbered[i])
+  }
+
+  prove every j in 0..route.size {
+    every i in 0..j {
+      (trip.junction_after(roads, numbered[i]) == trip.junction_after(roads, numbered[j]))
+        == (route[i].junction == route[j].junction)
+    }
+  } by {
+    network.junctions_are_right(roads, layout.map, numbered[i], numbered[j], place)
+  }
+
+  network.junctions_are_right(roads, layout.map, numbered[route.size - 1], numbered[0], place)
+  prove trip.obeys_signs(roads, guide, numbered) == world.obeys_signs(place, route)
+  prove trip.has_no_loop(roads, numbered) == driving.has_no_loop(route)
+  prove every i in 0..route.size {
+    if world.lines_at(route[i], place).size <= 1 {
+      trip.shown(guide, numbered[i]) == world.lines_at(route[i], place).first()?.miles
+    }
+  }
+
+  prove if world.obeys_signs(place, route) {
+    trip.never_increases(guide, numbered) == world.never_increases(place, route)
+  }
+}
+
+proof fn guide_agrees(layout: Layout, place: Text, guide: Guide, approach: Size) {
+  require layout.guides.get(place) is some(found) and identical(found, guide)
+  require approach < layout.network.approaches.size
+
+  spec position = layout.network.approaches[approach].position
+  claim guide.posted.get(approach) == with_lines(none, layout.world().lines_at(position, place))
+  network.approach_is_right(layout.network, layout.map, position, approach)
+}
+
+proof fn lengths_agree(layout: Layout, numbered: [Size], route: [Position]) {
+  require layout.stands_for(numbered, route)
+  claim layout.network.hundredths(numbered) == driving.hundredths(layout.map, route)
+
+  if route.size > 0 {
+    spec last = route.size - 1
+    lengths_agree(layout, numbered[..last], route[..last])
+    network.approach_is_right(layout.network, layout.map, route[last], numbered[last])
+  }
+}
+
+// The trip that the check drives is one on the stored roads and signs.
+proof fn drive_is_trip(
+  layout: Layout,
+  from: Position,
+  place: Text,
+  guide: Guide,
+  numbered: [Size],
+) {
+  require layout.guides.get(place) is some(found) and identical(found, guide)
+  require trip.leads_there(layout.network, guide, numbered), 2 <= numbered.size <= 500
+  require layout.network.approach_at(from) == numbered[0]
+  claim any route: List<Position> {
+    layout.world().is_trip(from, place, route)
+      and driving.hundredths(layout.map, route[1..]) == layout.network.hundredths(numbered[1..])
+  }
+
+  prove every i in 0..numbered.size { numbered[i] < layout.network.approaches.size } by {
+    if i + 1 < numbered.size {
+      prove trip.onward(layout.network, guide, numbered[i]) == numbered[i + 1]
+    }
+  }
+
+  spec route = numbered.map(approach => layout.network.approaches.get(approach)?.position else from)
+  network.approach_is_right(layout.network, layout.map, from, numbered[0])
+  trips_agree(layout, place, guide, numbered, route)
+  lengths_agree(layout, numbered[1..], route[1..])
+  prove route[0] == from
+  prove layout.world().is_trip(from, place, route)
+}
+
+spec fn Layout.is_driven(self, from: Position, place: Text, route: [Position]) -> Bool {
+  @guides.get(place) is some(guide)
+    and @network.approach_at(from) is some(start)
+    and trip.junction_after(@network, start) != guide.goal
+    and any numbered: List<Size> {
+      2 <= route.size <= 500
+        and numbered.size == route.size
+        and numbered.first() == start
+        and trip.leads_there(@network, guide, numbered)
+        and driving.hundredths(@map, route[1..]) == @network.hundredths(numbered[1..])
+    }
+}
+
+// And the other way round.
+proof fn trip_is_drive(layout: Layout, from: Position, place: Text, route: [Position]) {
+  require layout.world().is_trip(from, place, route), layout.world().lines_at(from, place).size > 0
+  claim layout.is_driven(from, place, route)
+
+  spec numbered = route.map(position => layout.network.approach_at(position) else 0)
+  prove every i in 0..route.size {
+    layout.network.approach_at(route[i]) == numbered[i]
+      and layout.network.approaches.get(numbered[i])?.position == route[i]
+  } by {
+    prove driving.end_ahead(layout.map, route[i]) is not none by { cases i == 0 }
+    network.approach_is_right(layout.network, layout.map, route[i], numbered[i])
+  }
+
+  network.junctions_are_right(
+    layout.network,
+    layout.map,
+    numbered[route.size - 1],
+    numbered[0],
+    place,
+  )
+  prove posted(layout.guides, place, numbered[0]) is not none
+  if layout.guides.get(place) is some(guide) { trips_agree(layout, place, guide, numbered, route) }
+  lengths_agree(layout, numbered[1..], route[1..])
+}
