@@ -107,9 +107,25 @@ pub fn Layout.problems(self) -> List<Problem> {
     }
   }
 
+  claim every id, sign in @signs { @reports_bad_lines(result, id, sign.position, sign.lines) }
+
+  // No good line is reported.
+  claim every problem in result { @is_real(problem) }
+
+  proof lines_are_posted(self)
   var problems = List<Problem>()
   for sign_id, sign in @signs {
-    for line in sign.lines {
+    invariant every problem in problems { @is_real(problem) }
+    invariant every id, earlier in @signs {
+      _rest.has(id) or @reports_bad_lines(problems, id, earlier.position, earlier.lines)
+    }
+
+    spec so_far = problems
+    for done, line in sign.lines {
+      invariant every problem in problems { @is_real(problem) }
+      invariant every problem in so_far { problems.has(problem) }
+      invariant @reports_bad_lines(problems, sign_id, sign.position, sign.lines[..done])
+
       finding = @check(sign.position, line) else continue
       problems.push(Problem { sign_id, place: line.place, finding })
     }
@@ -121,29 +137,44 @@ pub fn Layout.problems(self) -> List<Problem> {
 // Returns the problems that a change from `before` has caused. One that's exactly as it was is left
 // out, so that an old mistake somewhere else doesn't hold up an order.
 pub fn Layout.problems_since(self, before: Layout) -> List<Problem> {
-  claim every problem in @problems() { result.has(problem) or before.problems().has(problem) }
+  claim every problem: Problem {
+    result.has(problem) == (@problems().has(problem) and not before.problems().has(problem))
+  }
+
+  claim if result.is_empty() { @world().is_no_worse_than(before.world()) }
+  claim if @world().has_only_good_signs() { result.is_empty() }
 
   problems = @problems()
+  proof old_problems_are_no_worse(self, before, problems, [])
   if problems.is_empty() { return problems }
 
-  known = Set.of(before.problems())
+  earlier = before.problems()
+  proof old_problems_are_no_worse(self, before, problems, earlier)
+  known = Set.of(earlier)
   problems.filter(problem => not known.has(problem))
 }
 
 // Returns the problems of the signs in `ids` that are worse than a wrong mileage.
 pub fn Layout.broken_trips(self, ids: Set<Text>) -> List<Problem> {
-  claim if result.is_empty() {
-    every id, sign in @signs {
-      if ids.has(id) {
-        every line in sign.lines { @world().leads_there(sign.position, line.place) }
-      }
-    }
+  claim result.is_empty() == every id, sign in @signs {
+    if ids.has(id) { @world().all_lead_there(sign.position, sign.lines) }
   }
 
+  proof lines_are_posted(self)
   var broken = List<Problem>()
   for sign_id, sign in @signs {
+    invariant broken.is_empty() == every id, earlier in @signs {
+      if ids.has(id) and not _rest.has(id) {
+        @world().all_lead_there(earlier.position, earlier.lines)
+      }
+    }
+
     if not ids.has(sign_id) { continue }
-    for line in sign.lines {
+    spec was_empty = broken.is_empty()
+    for done, line in sign.lines {
+      invariant broken.is_empty()
+        == (was_empty and @world().all_lead_there(sign.position, sign.lines[..done]))
+
       if @check(sign.position, line) is some(finding) and finding.fault is not :wrong_miles {
         broken.push(Problem { sign_id, place: line.place, finding })
       }
@@ -203,3 +234,26 @@ table fault_of(end: trip.End) -> Fault? {
 }
 
 pub spec fn Layout.world(self) -> World { World { map: @map, signs: @signs } }
+
+// The line that `problem` names is bad. It leads to its place just when the fault is its mileage.
+spec fn Layout.is_real(self, problem: Problem) -> Bool {
+  sign = @signs.get(problem.sign_id) else return false
+  (any line in sign.lines {
+    line.place == problem.place and not @world().is_good(sign.position, line)
+  })
+    and @world().leads_there(sign.position, problem.place)
+      == (problem.finding.fault is :wrong_miles)
+}
+
+spec fn Layout.reports_bad_lines(
+  self,
+  problems: [Problem],
+  id: Text,
+  at: Position,
+  lines: [Line],
+) -> Bool {
+  every line in lines {
+    @world().is_good(at, line)
+      or any problem in problems { problem.sign_id == id and problem.place == line.place }
+  }
+}

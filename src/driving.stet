@@ -8,15 +8,43 @@ pub spec data World { map: RoadMap, signs: Map<Text, Sign> }
 
 // A driver who's bound for `place` gets there from `from`.
 pub spec fn World.leads_there(self, from: Position, place: Str) -> Bool {
+  opaque
   any route: List<Position> { @is_trip(from, key_of(place), route) }
+}
+
+pub spec fn World.all_lead_there(self, from: Position, lines: [Line]) -> Bool {
+  every line in lines { @leads_there(from, line.place) }
 }
 
 // They get there, and the line's mileage is within half a mile of what they drove.
 pub spec fn World.is_good(self, from: Position, line: Line) -> Bool {
+  opaque
   any route: List<Position> {
     @is_trip(from, key_of(line.place), route)
       and -50 <= line.miles.units - hundredths(@map, route[1..]) <= 50
   }
+}
+
+pub spec fn World.has_only_good_signs(self) -> Bool {
+  every _, sign in @signs {
+    every line in sign.lines { @is_good(sign.position, line) }
+  }
+}
+
+// Every new sign is good. An old one that was good still is, and one that led to its place still
+// does.
+pub spec fn World.is_no_worse_than(self, before: World) -> Bool {
+  every id, sign in @signs {
+    every line in sign.lines {
+      (before.signs.has(id) or @is_good(sign.position, line))
+        and (before.signs.get(id) != sign or @serves_as_well_as(before, sign.position, line))
+    }
+  }
+}
+
+pub spec fn World.serves_as_well_as(self, before: World, from: Position, line: Line) -> Bool {
+  (@is_good(from, line) or not before.is_good(from, line))
+    and (@leads_there(from, line.place) or not before.leads_there(from, line.place))
 }
 
 // `route` has the driver's position before each junction, from the first sign to the place.

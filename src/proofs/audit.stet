@@ -215,3 +215,77 @@ proof fn trip_is_drive(layout: Layout, from: Position, place: Text, route: [Posi
   if layout.guides.get(place) is some(guide) { trips_agree(layout, place, guide, numbered, route) }
   lengths_agree(layout, numbered[1..], route[1..])
 }
+
+// A driver reads each line that names their place.
+proof fn lines_are_posted(layout: Layout) {
+  claim every _, sign in layout.signs {
+    every line in sign.lines {
+      layout.world().lines_at(sign.position, key_of(line.place)).has(line)
+    }
+  }
+}
+
+proof fn good_line_is_alone(layout: Layout, at: Position, line: Line) {
+  claim if layout.world().is_good(at, line) {
+    layout.world().leads_there(at, line.place)
+      and layout.world().lines_at(at, key_of(line.place)).size <= 1
+  }
+}
+
+proof fn old_problems_are_no_worse(
+  after: Layout,
+  before: Layout,
+  now: [Problem],
+  earlier: [Problem],
+) {
+  require every id, sign in after.signs {
+    after.reports_bad_lines(now, id, sign.position, sign.lines)
+  }
+
+  require every problem in now { after.is_real(problem) }
+  require every problem in earlier { before.is_real(problem) }
+  claim if every problem in now { earlier.has(problem) } {
+    after.world().is_no_worse_than(before.world())
+  }
+
+  if every problem in now { earlier.has(problem) } {
+    prove every id, sign in after.signs {
+      every line in sign.lines {
+        (before.signs.has(id) or after.world().is_good(sign.position, line))
+          and (before.signs.get(id) != sign
+            or after.world().serves_as_well_as(before.world(), sign.position, line))
+      }
+    } by {
+      good_line_is_alone(after, sign.position, line)
+      if now.first_where(problem => problem.sign_id == id and problem.place == line.place)
+          is some(problem) {
+        prove after.is_real(problem) and before.is_real(problem)
+        if before.signs.get(id) == sign {
+          old_problem_is_no_worse(after, before, problem, sign, line)
+        }
+      }
+    }
+  }
+}
+
+proof fn old_problem_is_no_worse(
+  after: Layout,
+  before: Layout,
+  problem: Problem,
+  sign: Sign,
+  line: Line,
+) {
+  require after.is_real(problem), before.is_real(problem)
+  require after.signs.get(problem.sign_id) == sign, before.signs.get(problem.sign_id) == sign
+  require sign.lines.has(line), line.place == problem.place
+  claim after.world().serves_as_well_as(before.world(), sign.position, line)
+
+  lines_are_posted(before)
+  good_line_is_alone(before, sign.position, line)
+
+  // A good line is the only one on its sign that names the place, so the old problem was its own.
+  spec there = before.world().lines_at(sign.position, key_of(line.place))
+  prove every other in sign.lines { other.place != line.place or there.has(other) }
+  prove every other in sign.lines { other.place != line.place or there.size > 1 or other == line }
+  prove not before.world().is_good(sign.position, line)
+}
