@@ -13,6 +13,7 @@ pub spec fn World.leads_there(self, from: Position, place: Str) -> Bool {
 }
 
 pub spec fn World.all_lead_there(self, from: Position, lines: [Line]) -> Bool {
+  opaque
   every line in lines { @leads_there(from, line.place) }
 }
 
@@ -61,7 +62,12 @@ pub spec fn World.is_trip(self, from: Position, place: Text, route: [Position]) 
 // The driver never has two lines to choose from, and goes straight where they have none.
 pub spec fn World.obeys_signs(self, place: Text, route: [Position]) -> Bool {
   (every i in 0..route.size { @lines_at(route[i], place).size <= 1 }) and every i in 1..route.size {
-    turns_onto(@map, route[i - 1], @lines_at(route[i - 1], place).first()?.arrow else :ahead, route[i])
+    turns_onto(
+      @map,
+      route[i - 1],
+      @lines_at(route[i - 1], place).first()?.arrow else :ahead,
+      route[i],
+    )
   }
 }
 
@@ -74,7 +80,8 @@ pub spec fn has_no_loop(route: [Position]) -> Bool {
 pub spec fn World.never_increases(self, place: Text, route: [Position]) -> Bool {
   every j in 0..route.size {
     every i in 0..j {
-      if @lines_at(route[i], place).first() is some(earlier) and @lines_at(route[j], place).first() is some(later) {
+      if @lines_at(route[i], place).first() is some(earlier)
+          and @lines_at(route[j], place).first() is some(later) {
         later.miles <= earlier.miles
       }
     }
@@ -114,10 +121,9 @@ pub spec fn is_way_on(map: RoadMap, from: Position, next: Position) -> Bool {
 // or the only way on.
 pub spec fn turns_onto(map: RoadMap, from: Position, arrow: Arrow, next: Position) -> Bool {
   (some(behind), some(ahead)) = (end_ahead(map, from), end_behind(map, next)) else return false
-  is_way_on(map, from, next) and (
-    bearing(ahead.leaves) == (bearing(behind.leaves) + angle(arrow)) % 360
-      or (arrow is :ahead and every way: Position { not is_way_on(map, from, way) or way == next })
-  )
+  is_way_on(map, from, next)
+    and (bearing(ahead.leaves) == (bearing(behind.leaves) + angle(arrow)) % 360
+      or (arrow is :ahead and every way: Position { not is_way_on(map, from, way) or way == next }))
 }
 
 pub spec fn bearing(direction: Direction) -> Int {
@@ -175,4 +181,6 @@ pub spec fn naming(lines: [Line], place: Text) -> [Line] {
   lines.filter(line => key_of(line.place) == place)
 }
 
-pub spec fn listed(signs: Map<Text, Sign>) -> [Sign] { signs.entry_list().map(entry => entry.value) }
+pub spec fn listed(signs: Map<Text, Sign>) -> [Sign] {
+  signs.entry_list().map(entry => entry.value)
+}

@@ -170,17 +170,25 @@ proof fn has_another_way_on(network: Network, map: RoadMap, from: Size, next: Po
 pub proof fn approach_is_right(network: Network, map: RoadMap, position: Position, number: Size) {
   require network.numbers(map)
   claim (network.approach_at(position) is none) == (end_ahead(map, position) is none)
-  claim (network.approach_at(position) == number) == (network.approaches.get(number)?.position == position)
+  claim (network.approach_at(position) == number)
+    == (network.approaches.get(number)?.position == position)
   claim if network.approach_at(position) == number {
     network.approaches.get(number)?.miles == map.roads.get(position.road)?.miles
   }
 }
 
-pub proof fn junctions_are_right(network: Network, map: RoadMap, one: Size, other: Size, place: Text) {
+pub proof fn junctions_are_right(
+  network: Network,
+  map: RoadMap,
+  one: Size,
+  other: Size,
+  place: Text,
+) {
   require network.numbers(map), one < network.approaches.size, other < network.approaches.size
 
   spec here = network.approaches[one]
   spec there = network.approaches[other]
   claim (here.junction == there.junction) == (here.position.junction == there.position.junction)
-  claim (network.goal_of(place) == here.junction) == driving.is_at(map, place, here.position.junction)
+  claim (network.goal_of(place) == here.junction)
+    == driving.is_at(map, place, here.position.junction)
 }
