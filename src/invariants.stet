@@ -91,6 +91,15 @@ pub fn release_removes_only_listed(before: State, after: State) -> Bool {
   })
 }
 
+// Rule 3 of NOTES.md.
+pub fn release_adds_no_problem(before: State, after: State) -> Bool {
+  claim if result and is_release(before, after) {
+    after.layout().world().is_no_worse_than(before.layout().world())
+  }
+
+  not is_release(before, after) or after.layout().problems_since(before.layout()).is_empty()
+}
+
 fn is_release(before: State, after: State) -> Bool {
   not after.orders.all_changes(before.orders, (_, _, now) => now?.released_at is none)
 }

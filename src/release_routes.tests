@@ -73,6 +73,39 @@ test "an order is checked again at its release" with scenarios {
   })
 }
 
+test "a road that's measured again after the approvals holds up the release" with scenarios {
+  with_shop(people => {
+    placed = people.approved_order()
+    var longer = county.map()
+    longer.roads["bd"] = county.road("b", "d", :n, 2.51).1
+    expect people.clerk.put("/map", json.encode(longer)).status() == 204
+    expect people.release(placed).text_at("error") == "has_problems"
+    expect people.faults(placed) == "wrong_miles at b"
+    expect people.statuses(placed) == "approved approved"
+    expect people.clerk.get("/signs").int_at("signs.size") == 0
+
+    // The sign is now just half a mile off.
+    longer.roads["bd"] = county.road("b", "d", :n, 2.5).1
+    expect people.clerk.put("/map", json.encode(longer)).status() == 204
+    expect people.release(placed).status() == 201
+  })
+}
+
+test "a good sign isn't released if it would make another one's mileage wrong" with scenarios {
+  with_shop(people => {
+    var with_byway = county.map()
+    with_byway.roads["fg"] = county.road("f", "g", :nw, 1).1
+    expect people.clerk.put("/map", json.encode(with_byway)).status() == 204
+    placed = approved_by_oak(people, [county.sign("ce>e", "Millbrook", :right, 3)])
+
+    // This one's drivers go straight on at e, until the new sign sends them round by f.
+    _ = people.record(county.sign("bc>c", "Millbrook", :left, 3.5))
+    expect people.clerk.get("/problems").int_at("problem_count") == 0
+    expect people.release(placed).text_at("error") == "has_problems"
+    expect people.faults(placed) == "wrong_miles at c"
+  })
+}
+
 test "no sign is on two lists for removal" with scenarios {
   with_shop(people => {
     worn = people.record(second_turn)

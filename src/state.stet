@@ -129,7 +129,11 @@ pub fn State.layout_after(self, order_id: Str) -> Layout {
 }
 
 pub fn State.require_no_problems(self, order_id: Str) {
-  if not @layout_after(order_id).problems_since(@layout()).is_empty() {
+  require_no_new_problems(@layout(), @layout_after(order_id))
+}
+
+fn require_no_new_problems(before: Layout, after: Layout) {
+  if not after.problems_since(before).is_empty() {
     fail error.conflict("The order's problems have to be corrected first.", code: "has_problems")
   }
 }
@@ -154,10 +158,13 @@ pub fn State.release(edit self, order_id: Str, now: Moment) {
     fail error.conflict("Every item has to be approved first.", code: "not_approved")
   }
 
-  // The map or the other signs may have changed since the townships approved.
-  @require_no_problems(order_id)
+  before = @layout()
   @carry_out(order_id)
   _ = @orders.update(order_id, order => order.released_at = now)
+
+  // The map or the other signs may have changed since the townships approved. A failure undoes the
+  // release.
+  require_no_new_problems(before, @layout())
 }
 
 pub State is saved_state.Stored {
@@ -210,6 +217,14 @@ pub State is saved_state.Stored {
       "released signs lead to their places",
       invariants.released_signs_lead_there(before, after),
     )
+
+    // Running this would follow every sign once more, within the second that a change has. So it's
+    // proved instead, and only runs on a change that skips the proofs, as those in the tests do.
+    if tx.skips_proof {
+      tx.guard_rule("a release adds no problem", invariants.release_adds_no_problem(before, after))
+    } else {
+      proved require invariants.release_adds_no_problem(before, after)
+    }
 
     // A check follows every sign, so this bounds how long one takes.
     tx.guard_rule(

@@ -1,6 +1,7 @@
 // These tests break each rule in `State.rules` on purpose. The routes never do, so nothing else
 // would notice if a rule were weakened or removed.
 import ./county
+import ./road_map { Distance }
 
 // Returns the name of the rule that stops `user_id` from making this edit, if any does.
 fn broken_rule(before: State, user_id: Str, make_edit: fn(edit State)) -> Text? {
@@ -172,6 +173,22 @@ test "a release removes only the signs that it lists" {
   // The new sign would be stored over this one.
   before.signs.put("i", Standing { sign: county.first_turn })
   expect broken_rule(before, "cleo", release_unchecked) == rule
+}
+
+test "no sign is released with the wrong mileage" {
+  var before = with_approved_order()
+  (miles, rule): (Distance, Text?) = each((1.5, none), (1.51, "a release adds no problem"))
+  edit_item(edit before, item => item.sign = county.sign("de>e", "Millbrook", :left, miles))
+  expect broken_rule(before, "cleo", release_unchecked) == rule
+}
+
+test "a release gives no recorded sign a problem, but may leave one that it had" {
+  var before = with_approved_removal(county.second_turn, county.second_turn)
+  before.signs.put("first", Standing { sign: county.first_turn })
+  expect broken_rule(before, "cleo", release_unchecked) == "a release adds no problem"
+
+  before.signs.put("first", Standing { sign: county.sign("ab>b", "Milbrook", :left, 6) })
+  expect broken_rule(before, "cleo", release_unchecked) is none
 }
 
 test "a released order never changes" {
