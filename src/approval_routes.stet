@@ -51,6 +51,16 @@ fn decide(
   seen: Int,
   verdict: Verdict,
 ) -> Response {
+  // A decision is saved only on the revision that the official saw, and on no other item.
+  claim state.items.differs_only_at(old state.items, (order_id, item_id))
+  claim if succeeds {
+    (old state.items).row((order_id, item_id)) is some(shown)
+      and shown.revision == seen
+      and state.items.row((order_id, item_id)) is some(decided)
+      and decided.sign == shown.sign
+      and decided.decision?.verdict == verdict
+  }
+
   township = access.require_official(state, tx)
   var item = state.open_item(order_id, item_id)
   if state.township_at(item.sign.position) != township {

@@ -11,6 +11,18 @@ pub fn clerk_changes_layout(before: State, after: State, tx: Tx) -> Bool {
   before.roles.get(tx.user_id) is some(:clerk) or has_same_layout(before, after)
 }
 
+// Others can change only an item's decision.
+pub fn clerk_edits_orders(before: State, after: State, tx: Tx) -> Bool {
+  if before.roles.get(tx.user_id) is some(:clerk) { return true }
+  after.orders.all_changes(before.orders, (_, _, _) => false)
+    and after.items.all_changes(before.items, (_, was, now) => {
+      (some(earlier), some(item)) = (was, now) else return false
+      item.sign == earlier.sign
+        and item.removes == earlier.removes
+        and item.revision == earlier.revision
+    })
+}
+
 fn has_same_layout(before: State, after: State) -> Bool {
   after.roads.all_changes(before.roads, (_, _, _) => false)
     and after.places.all_changes(before.places, (_, _, _) => false)

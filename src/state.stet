@@ -179,16 +179,22 @@ pub State is saved_state.Stored {
       "only the administrator appoints people",
       invariants.admin_appoints(before, after, tx),
     )
-    tx.guard_rule(
+
+    by_clerk = tx.keeps_rule(
       "only a clerk changes the map or the signs",
       invariants.clerk_changes_layout(before, after, tx),
     )
+    proved require by_clerk
 
     township_decides = tx.keeps_rule(
       "only a road's township decides on its signs",
       invariants.township_decides(before, after, tx),
     )
     proved require township_decides
+
+    clerk_edits =
+      tx.keeps_rule("only a clerk edits orders", invariants.clerk_edits_orders(before, after, tx))
+    proved require clerk_edits
 
     change_cancels = tx.keeps_rule(
       "a changed sign has a new revision and no approval",

@@ -101,6 +101,16 @@ test "an official decides only in their own township's name" {
     == "only a road's township decides on its signs"
 }
 
+test "only a clerk edits orders" {
+  (user, rule): (Text, Text?) = each(("cleo", none), ("oscar", "only a clerk edits orders"))
+  before = with_approved_order()
+  expect broken_rule(before, user, state => state.orders.put("new", Order { title: "New" })) == rule
+  expect broken_rule(before, user, state => state.items.remove(("o", "i"))) == rule
+  expect broken_rule(before, user, state => {
+    edit_item(edit state, item => item.correct(county.first_turn))
+  }) == rule
+}
+
 test "a changed sign has a new revision and no approval" {
   before = with_approved_order()
   changed = county.sign("de>e", "Millbrook", :left, 1.25)
