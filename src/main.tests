@@ -3,6 +3,7 @@ import json
 import server/access_test { Customer }
 import server/request_search
 import server/scenarios
+import server/two_worlds
 import ./county { first_turn, second_turn }
 import ./road_map { Arrow }
 import ./shop { People, with_server }
@@ -50,6 +51,23 @@ const decisions =
 test "each route refuses the roles that it isn't for" with scenarios {
   set_time_limit(10m)
   access_test.run(with_server, set_up, [:shared("/*")])
+}
+
+test "someone without a role can't tell that there's an order or a sign" with scenarios {
+  set_time_limit(5m)
+  two_worlds.run(with_server, worlds => {
+    (clerk, stranger) = (shop.appoint("cleo", :clerk), shop.sign_up("stranger"))
+    expect clerk.put("/map", json.encode(county.map())).status() == 204
+    outsiders = [stranger, scenarios.anonymous()]
+    placed = worlds.secretly(owner: clerk, outsiders, () => {
+      expect clerk.post("/signs", json.encode(second_turn)).status() == 201
+      clerk.post("/orders", shop.order_body([first_turn]))
+    })
+
+    for outsider in outsiders {
+      _ = outsider.post("/orders/{placed.text_at("id")}/release", "")
+    }
+  })
 }
 
 test "no sequence of requests breaks a rule or panics" (seed: request_search.Seed) with scenarios {
