@@ -25,7 +25,7 @@
 - A released sign counts as standing at once, and a removed one as gone. Installation isn't tracked.
 - A new map or a newly recorded sign may make a released sign's mileage wrong. That's accepted, and listed under /problems.
 - Saving a sign unchanged keeps its approval, and so does changing another item. Changing it back doesn't restore one.
-- A township can change its decision until the release. The decision stands if its official is dismissed, but counts only while the road is that township's.
+- A township can change its decision until the release. Nobody else can erase it, even a rejection, except by changing the sign or dropping the item. The decision stands if its official is dismissed, but counts only while the road is that township's.
 - An item is `obsolete` if its position has left the map, or the sign that it removes is gone. It has to be corrected or dropped before the release.
 - An empty order can't be released.
 - A person has one role. The administrator can give themselves one too.

@@ -3,7 +3,8 @@
 //
 // network.stet numbers the map, trip.stet drives one trip on it, audit.stet checks each sign by its
 // trip, and advice.stet finds the signs that are missing. state.stet has the stored data,
-// invariants.stet the rules for changing it, and access.stet says who may do what.
+// invariants.stet the rules for changing it, and access.stet says who may do what. driving.stet
+// says what a good sign is, and proofs/ has the lemmas which show that the check agrees with it.
 import cores
 import settings
 import system
