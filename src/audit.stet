@@ -52,13 +52,10 @@ pub fn Layout.new(map: RoadMap, take signs: Map<Text, Sign>) -> Layout {
   spec var done = 0
   for _, sign in signs {
     invariant done == all.size - _rest.size() and 0 <= done <= all.size
-    invariant indexes(guides, network, all[..done])
 
-    prove identical(all[done], sign)
     spec earlier = guides
     post_lines(edit guides, network, sign)
     proof index_grows(earlier, guides, network, map, all[..done], sign)
-    prove all[..done + 1] == all[..done] + [sign]
     spec done += 1
   }
 
@@ -145,7 +142,6 @@ pub fn Layout.problems_since(self, before: Layout) -> List<Problem> {
   claim if @world().has_only_good_signs() { result.is_empty() }
 
   problems = @problems()
-  proof old_problems_are_no_worse(self, before, problems, [])
   if problems.is_empty() { return problems }
 
   earlier = before.problems()

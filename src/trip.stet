@@ -44,7 +44,6 @@ pub fn follow(network: Network, guide: Guide, start: Size) -> Trip {
       route[0] == start and onward(network, guide, route[route.size - 1]) == approach
     }
 
-    invariant route.size < 500
     invariant obeys_signs(network, guide, route)
     invariant has_no_loop(network, route) and never_increases(guide, route)
     invariant every i in 0..route.size {

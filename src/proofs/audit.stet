@@ -133,7 +133,6 @@ proof fn guide_agrees(layout: Layout, place: Text, guide: Guide, approach: Size)
 
   spec position = layout.network.approaches[approach].position
   claim guide.posted.get(approach) == with_lines(none, layout.world().lines_at(position, place))
-  network.approach_is_right(layout.network, layout.map, position, approach)
 }
 
 proof fn lengths_agree(layout: Layout, numbered: [Size], route: [Position]) {
@@ -143,7 +142,6 @@ proof fn lengths_agree(layout: Layout, numbered: [Size], route: [Position]) {
   if route.size > 0 {
     spec last = route.size - 1
     lengths_agree(layout, numbered[..last], route[..last])
-    network.approach_is_right(layout.network, layout.map, route[last], numbered[last])
   }
 }
 
@@ -163,18 +161,12 @@ proof fn drive_is_trip(
       and driving.hundredths(layout.map, route[1..]) == layout.network.hundredths(numbered[1..])
   }
 
-  prove every i in 0..numbered.size { numbered[i] < layout.network.approaches.size } by {
-    if i + 1 < numbered.size {
-      prove trip.onward(layout.network, guide, numbered[i]) == numbered[i + 1]
-    }
-  }
+  prove every i in 0..numbered.size { numbered[i] < layout.network.approaches.size }
 
   spec route = numbered.map(approach => layout.network.approaches.get(approach)?.position else from)
   network.approach_is_right(layout.network, layout.map, from, numbered[0])
   trips_agree(layout, place, guide, numbered, route)
   lengths_agree(layout, numbered[1..], route[1..])
-  prove route[0] == from
-  prove layout.world().is_trip(from, place, route)
 }
 
 spec fn Layout.is_driven(self, from: Position, place: Text, route: [Position]) -> Bool {
@@ -200,7 +192,7 @@ proof fn trip_is_drive(layout: Layout, from: Position, place: Text, route: [Posi
     layout.network.approach_at(route[i]) == numbered[i]
       and layout.network.approaches.get(numbered[i])?.position == route[i]
   } by {
-    prove driving.end_ahead(layout.map, route[i]) is not none by { cases i == 0 }
+    prove driving.end_ahead(layout.map, route[i]) is not none
     network.approach_is_right(layout.network, layout.map, route[i], numbered[i])
   }
 
@@ -256,10 +248,8 @@ proof fn old_problems_are_no_worse(
             or after.world().serves_as_well_as(before.world(), sign.position, line))
       }
     } by {
-      good_line_is_alone(after, sign.position, line)
       if now.first_where(problem => problem.sign_id == id and problem.place == line.place)
           is some(problem) {
-        prove after.is_real(problem) and before.is_real(problem)
         if before.signs.get(id) == sign {
           old_problem_is_no_worse(after, before, problem, sign, line)
         }

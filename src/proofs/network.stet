@@ -159,6 +159,8 @@ proof fn has_another_way_on(network: Network, map: RoadMap, from: Size, next: Po
 
   ways_on_are_exits(network, map, from, next)
   spec exits = network.exits[here.junction]
+
+  // Of any three exits, at most one leads back, and at most one is `next`.
   if exits.size > 2 {
     ways_on_are_exits(network, map, from, network.approaches[exits[0].approach].position)
     ways_on_are_exits(network, map, from, network.approaches[exits[1].approach].position)
