@@ -3,11 +3,10 @@
 // the places at its end.
 import exec
 import json
-import settings
-import web
 import /src/names { Name }
 import /src/road_map { Miles, Position, Road, RoadEnd, RoadMap }
 import /src/sign { Line, Sign }
+import ./built { Placed, Report, WorkList, send, start, timed }
 
 const road_count = 5_000
 const stretch_count = 10
@@ -55,55 +54,9 @@ fn numbered_sign(number: Int) -> Sign {
   }
 }
 
-// Starts the server, and waits until it says that it's ready.
-fn start() -> exec.Child {
-  program = settings.program("PROGRAM") else panic("PROGRAM isn't set")
-  options = exec.Start {
-    output: :pipe,
-    error: :inherit,
-    overrides: exec.any_environment(),
-    settings: [
-      exec.EnvVar { name: "ADMIN_NAME", value: "admin" },
-      exec.EnvVar { name: "ADMIN_PASSWORD", value: "a long password" },
-    ],
-  }
-
-  :started(server) = exec.start(program, options) else panic("the server didn't start")
-  if Exec.stream(server, :output)?.next() is none { panic("the server didn't start") }
-  server
-}
-
-// Fails unless the response is a 2xx.
-fn send(client: web.Client, method: Str, path: Url, body: Str) -> web.Response {
-  client.request(path, web.Request { method, body: :bytes("application/json", body), timeout: 60s })
-}
-
-fn sign_in(path: Url, user: Str) -> web.Client {
-  url = settings.url("URL") else panic("URL isn't set")
-  var client = web.Client { site: web.site(url) }
-  login = json.object().put("name", user).put("password", "a long password").finish()
-  reply = send(client, "POST", path, login)
-  client.auth = web.bearer_from_secret(json.parse(reply.body).at("token").text(), url)
-  client
-}
-
-fn timed<E>(label: Literal, work: fn() fails E) {
-  began = Clock.monotonic()
-  work()
-  Log.line("{label}: {Clock.monotonic() - began}")
-}
-
-data WithId is json.Json { id: Text }
-data Placed is json.Json { id: Text, items: List<WithId> }
-data Report is json.Json { problem_count: Int }
-data WorkList is json.Json { make: List<WithId> }
-
 fn main() {
   var server = start()
-  (admin, clerk, official) =
-    (sign_in("/login", "admin"), sign_in("/join", "cleo"), sign_in("/join", "ellen"))
-  _ = send(admin, "PUT", "/roles/cleo", `{"role":"clerk"}`)
-  _ = send(admin, "PUT", "/roles/ellen", `{"role":"official","township":"Elm"}`)
+  (clerk, official) = built.staff()
 
   timed("map", () => { _ = send(clerk, "PUT", "/map", json.encode(highway())) })
   timed("existing signs", () => {
