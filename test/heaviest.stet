@@ -1,26 +1,33 @@
-// Runs the built server on signs that are within its limits, but slow to check. Every trip is
-// nearly as long as one may be, and every name is as long, in letters that are slow to compare.
+// Runs each route that follows the signs on the built server, with signs that are within its limits
+// but as slow to check as they can be made. Every trip is nearly as long as one may be. So is every
+// name, in the characters that are slowest to compare, and no two lines spell a place the same way.
 import exec
 import json
+import web
 import /src/names { Name }
 import /src/road_map { Distance, Position, Road, RoadEnd, RoadMap }
 import /src/sign { Line, Sign }
-import ./built { Placed, send, timed }
+import ./built { Placed, Report, WithId, send, timed }
 
+const road_count = 5_000
 const trip_length = 500
 const place_count = 2_000
 const sign_count = 2_000
-const signs_per_road = place_count / 8
 
+// This many signs name every place once between them.
+const set_size = place_count / 8
+
+const spellings: List<Text> = ["town", "Town", "tOwn", "toWn", "towN", "TOwn", "ToWn", "TowN"]
+
+// Unicode takes this musical note apart into three characters, to compare it.
 fn name(kind: Str, number: Int) -> Name {
   start = "{kind} {number}"
-  start + "ᾯ".repeat(80 - start.size)
+  start + "\u{1d160}".repeat(80 - start.size)
 }
 
-// Every place is at its far end.
 fn highway() -> RoadMap {
   var map = RoadMap { roads: Map(), places: Map() }
-  for i in 0..trip_length {
+  for i in 0..road_count {
     map.roads[name("road", i)] = Road {
       township: "Elm",
       miles: 1,
@@ -29,46 +36,59 @@ fn highway() -> RoadMap {
     }
   }
 
-  for i in 0..place_count { map.places[name("place", i)] = name("junction", trip_length) }
+  for i in 0..place_count { map.places[name("TOWN", i)] = name("junction", trip_length) }
 
   map
 }
 
-// The signs on each road name every place once between them.
-fn numbered_sign(number: Int, miles: Distance) -> Sign {
-  (road, first_place) = (number / signs_per_road, number % signs_per_road * 8)
+fn numbered_sign(number: Int, road: Int, miles: Distance) -> Sign {
+  (spelling, first_place) = (spellings[number / set_size], number % set_size * 8)
   Sign {
     position: Position { road: name("road", road), junction: name("junction", road + 1) },
     lines: List.filled_by(8, i => Line {
-      place: name("place", first_place + i),
+      place: name(spelling, first_place + i),
       arrow: :ahead,
       miles,
     }),
   }
 }
 
-fn main() {
+// The old signs are spread over the first `posts` roads. They all have problems, so an order's
+// check follows them both with the order and without it.
+pub fn run_every_check(posts: Int) {
   var server = built.start()
   (clerk, official) = built.staff()
   _ = send(clerk, "PUT", "/map", json.encode(highway()))
 
-  // Their mileages are wrong, so an order's check follows them both with it and without it.
-  for number in 0..sign_count - 1 {
-    _ = send(clerk, "POST", "/signs", json.encode(numbered_sign(number, 9_000)))
-  }
-
-  item = json.object().put("make", numbered_sign(sign_count - 1, 492)).finish()
-  body = `{"title":"Highway","items":[` + item + "]}"
-  order = json.decode<Placed>(send(clerk, "POST", "/orders", body).body)
-  timed("approval", () => {
-    _ = send(
-      official,
-      "POST",
-      "/orders/{order.id}/items/{order.items[0].id}/approval",
-      `{"revision":1}`,
-    )
+  old_signs = List.filled_by(sign_count - 1, i => numbered_sign(i, i / set_size % posts, 9_000))
+  ids = old_signs.map(old_sign => {
+    json.decode<WithId>(send(clerk, "POST", "/signs", json.encode(old_sign)).body).id
   })
 
+  timed("problems", () => {
+    if problem_count(clerk, "/problems") != 8 * old_signs.size { panic("a problem is missing") }
+  })
+
+  item = json.object().put("make", numbered_sign(0, trip_length - 2, 1)).finish()
+  body = `{"title":"Highway","items":[` + item + "]}"
+  order = json.decode<Placed>(send(clerk, "POST", "/orders", body).body)
+  timed("check", () => {
+    if problem_count(clerk, "/orders/{order.id}/problems") != 0 { panic("a good sign is refused") }
+  })
+
+  approval: Url = "/orders/{order.id}/items/{order.items[0].id}/approval"
+  timed("approval", () => { _ = send(official, "POST", approval, `{"revision":1}`) })
   timed("release", () => { _ = send(clerk, "POST", "/orders/{order.id}/release", "") })
+
+  // Now that a sign is released, these are checked too.
+  timed("forget", () => { _ = send(clerk, "DELETE", "/signs/{ids[0]}", "") })
+  timed("record", () => { _ = send(clerk, "POST", "/signs", json.encode(old_signs[0])) })
+  timed("map", () => { _ = send(clerk, "PUT", "/map", json.encode(highway())) })
   if exec.stop(server, :term, 10s) is not :exited(0) { panic("the server didn't stop cleanly") }
 }
+
+fn problem_count(client: web.Client, path: Url) -> Int {
+  json.decode<Report>(client.request(path, web.Request { timeout: 60s }).body).problem_count
+}
+
+fn main() { run_every_check(posts: sign_count / set_size) }
