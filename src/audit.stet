@@ -3,7 +3,8 @@ part proofs/audit
 
 import ./driving { World, key_of }
 import ./names { Name }
-import ./network { Network, place_key }
+import ./network { Network }
+import ./place_keys { PlaceKeys, place_key }
 import ./road_map { Miles, Position, RoadMap }
 import ./sign { Line, Sign }
 import ./trip { Guide, Pointer, Posted }
@@ -34,6 +35,7 @@ pub type Layout {
   pub readonly map: ProofOnly<RoadMap>,
   pub readonly network: Network,
   pub readonly signs: Map<Text, Sign>,  // by id
+  pub readonly keys: PlaceKeys,
   guides: Map<Text, Guide>,  // by `place_key`, for each place on the map that a sign names
 }
   claim @network.numbers(@map)
@@ -47,6 +49,7 @@ pub fn Layout.new(map: RoadMap, take signs: Map<Text, Sign>) -> Layout {
   claim if driving.is_good_map(map) { succeeds }
 
   network = Network.of(map)
+  keys = PlaceKeys(signs)
   var guides = Map<Text, Guide>()
   spec all = driving.listed(signs)
   spec var done = 0
@@ -54,15 +57,15 @@ pub fn Layout.new(map: RoadMap, take signs: Map<Text, Sign>) -> Layout {
     invariant done == all.size - _rest.size() and 0 <= done <= all.size
 
     spec earlier = guides
-    post_lines(edit guides, network, sign)
+    post_lines(edit guides, network, keys, sign)
     proof index_grows(earlier, guides, network, map, all[..done], sign)
     spec done += 1
   }
 
-  Layout { map: proof_only(map), network, signs, guides }
+  Layout { map: proof_only(map), network, signs, keys, guides }
 }
 
-fn post_lines(edit guides: Map<Text, Guide>, network: Network, sign: Sign) {
+fn post_lines(edit guides: Map<Text, Guide>, network: Network, keys: PlaceKeys, sign: Sign) {
   claim adds_lines(old guides, guides, network, sign.position, sign.lines)
 
   approach = network.approach_at(sign.position) else return
@@ -75,9 +78,10 @@ fn post_lines(edit guides: Map<Text, Guide>, network: Network, sign: Sign) {
           + if key == place_key(line.place) { [line] } else { [] }
     }
 
-    goal = network.junction_of(line.place) else continue
+    place = keys.key_for(line.place)
+    goal = network.goal_of(place) else continue
     spec earlier = guides
-    edit guide = guides.get_or_insert(place_key(line.place), Guide { goal })
+    edit guide = guides.get_or_insert(place, Guide { goal })
     guide.post(approach, Pointer { arrow: line.arrow, miles: line.miles })
     prove every key: Text, at: Size {
       posted(guides, key, at)
@@ -92,7 +96,7 @@ fn post_lines(edit guides: Map<Text, Guide>, network: Network, sign: Sign) {
   }
 }
 
-pub fn Layout.guide_to(self, place: Str) -> read Guide? { @guides.get(place_key(place)) }
+pub fn Layout.guide_to(self, place: Str) -> read Guide? { @guides.get(@keys.key_for(place)) }
 
 pub fn Layout.problems(self) -> List<Problem> {
   // No bad line goes unreported.

@@ -24,8 +24,9 @@ import ./state { admin_role, database }
 fn add_routes(edit router: http.Router<Text>) {
   accounts.add_routes(edit router)
 
-  // These may follow every sign on the map.
-  router.with(http.Options { cpu: 1s }, group => {
+  // These may follow every sign on the map. The limits on its size are what bound that work, so
+  // this leaves a slow machine room for the worst of it, which test/heaviest.stet tries.
+  router.with(http.Options { cpu: 30s }, group => {
     map_routes.add_routes(edit group)
     sign_routes.add_routes(edit group)
     order_routes.add_routes(edit group)

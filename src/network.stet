@@ -1,10 +1,10 @@
 // A road map that has been checked and numbered, so that a trip looks up no names.
 part proofs/network
 
-import unicode
 import ./driving { end_ahead, end_behind }
 import ./road_map { Arrow, Direction, Distance, Miles, Position, Road, RoadEnd, RoadMap }
 import ./names { Name }
+import ./place_keys { place_key }
 
 // One direction of a road. It ends at `junction`, where the driver faces `heading`.
 pub data Approach { position: Position, junction: Size, heading: Direction, miles: Distance }
@@ -26,9 +26,6 @@ pub type BadMap =
   | shared_direction(Text)
   | place_off_map(Text)
   | repeated_place(Text)
-
-// A driver reads "MILLBROOK" and "Millbrook" as the same place.
-pub fn place_key(place: Str) -> Text { unicode.name_key(place) }
 
 pub fn Network.of(map: RoadMap) -> Network {
   claim if succeeds { result.numbers(map) }
@@ -115,7 +112,8 @@ fn Network.number_junction(edit self, name: Str) -> Size {
 
 pub fn Network.approach_at(self, position: Position) -> Size? { @approach_numbers.get(position) }
 
-pub fn Network.junction_of(self, place: Str) -> Size? { @place_junctions.get(place_key(place)) }
+// Returns the junction of the place that has this `place_key`.
+pub fn Network.goal_of(self, key: Str) -> Size? { @place_junctions.get(key) }
 
 // Returns the approach that a driver is on after obeying `arrow` at the end of `approach`, or none
 // if no road goes that way.

@@ -27,8 +27,8 @@ test "going straight follows a bend, and stops at a T or a dead end" {
 
 test "a place is found whatever its case" {
   roads = county.roads()
-  expect roads.junction_of("MILLBROOK") == roads.approaches[approach("eg>g")].junction
-  expect roads.junction_of("Milbrook") is none
+  expect roads.goal_of(place_key("MILLBROOK")) == roads.approaches[approach("eg>g")].junction
+  expect roads.goal_of(place_key("Milbrook")) is none
 }
 
 fn with_road_north(from: Name, to: Name) -> Network {

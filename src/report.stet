@@ -4,7 +4,6 @@ import json { Json }
 import server/http
 import ./advice { NeededSign }
 import ./audit { Fault, Layout, Problem }
-import ./network { place_key }
 import ./road_map { Miles, Position }
 import ./state { State }
 
@@ -52,9 +51,9 @@ pub fn unless_trips_break(state: State, take response: http.Response) -> http.Re
 
 fn view(layout: Layout, problem: Problem) -> ProblemView {
   audit.Finding { fault, at, actual_miles } = problem.finding
-  place = place_key(problem.place)
+  place = layout.keys.key_for(problem.place)
   signs_there = layout.signs.filter((_, sign) => {
-    sign.position == at and sign.lines.any(line => place_key(line.place) == place)
+    sign.position == at and sign.lines.any(line => layout.keys.key_for(line.place) == place)
   })
 
   ProblemView {

@@ -224,8 +224,8 @@ pub State is saved_state.Stored {
       invariants.released_signs_lead_there(before, after),
     )
 
-    // Running this would follow every sign once more, within the second that a change has. So it's
-    // proved instead, and only runs on a change that skips the proofs, as those in the tests do.
+    // Running this would follow every sign once more, while other writers wait. So it's proved
+    // instead, and only runs on a change that skips the proofs, as those in the tests do.
     if tx.skips_proof {
       tx.guard_rule("a release adds no problem", invariants.release_adds_no_problem(before, after))
     } else {

@@ -2,7 +2,7 @@
 import ./network { Network }
 import ./road_map { Arrow, Distance }
 
-// A write may have to follow every sign, and the store gives it about a second to do that.
+// A write may have to follow every sign, and other writers wait while it does.
 const max_junctions = 500
 
 pub data Pointer { arrow: Arrow, miles: Distance }

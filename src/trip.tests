@@ -1,9 +1,10 @@
 import ./county { approach }
+import ./place_keys { place_key }
 
 // Follows the first of these signs to Millbrook, and returns the junctions and how the trip ended.
 fn drive(signs: [(Str, Arrow, Distance)]) -> (Text, End) {
   roads = county.roads()
-  var guide = Guide { goal: roads.junction_of("Millbrook") else panic("it's on the map") }
+  var guide = Guide { goal: roads.goal_of(place_key("Millbrook")) else panic("it's on the map") }
   for (position, arrow, miles) in signs { guide.post(approach(position), Pointer { arrow, miles }) }
   trip = follow(roads, guide, approach(signs[0].0))
   (trip.route.map(driven => roads.approaches[driven].position.junction).join(""), trip.end)
@@ -50,7 +51,7 @@ test "a trip can have 500 junctions, counting both ends" {
 
   highway = Network.of(map)
   for (place, end) in [("Near", End.arrived), ("Far", End.too_far)] {
-    guide = Guide { goal: highway.junction_of(place) else panic("it's on the map") }
+    guide = Guide { goal: highway.goal_of(place_key(place)) else panic("it's on the map") }
     expect follow(highway, guide, 0).end == end
   }
 }

@@ -16,8 +16,6 @@ pub spec fn Network.numbers(self, map: RoadMap) -> Bool {
     })
 }
 
-pub spec fn Network.goal_of(self, key: Text) -> Size? { @place_junctions.get(key) }
-
 spec fn Network.has_only_roads_of(self, map: RoadMap) -> Bool {
   @numbers_junctions() and @numbers_approaches(map) and @lists_exits(map)
 }
