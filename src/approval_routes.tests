@@ -79,3 +79,24 @@ test "when a road passes to another township, that one has to approve" with scen
     expect shop.approve(people.elm, placed.items[1]).status() == 200
   })
 }
+
+test "a map that puts a sign on another side of its junction cancels its approval" with scenarios {
+  with_shop(people => {
+    _ = people.record(county.sign("bc>c", "Millbrook", :left, 3.5))
+    placed = people.approved_order()
+
+    // Two roads swap names, so the first sign is north of b instead of west. It's good there too.
+    var renamed = county.map()
+    renamed.roads["ab"] = county.map().roads["bd"]
+    renamed.roads["bd"] = county.map().roads["ab"]
+    expect people.clerk.put("/map", json.encode(renamed)).status() == 204
+    expect people.faults(placed) == ""
+
+    expect people.release(placed).status() == 409
+    expect people.statuses(placed) == "pending approved"
+    expect shop.approve(people.elm, placed.items[0], revision: 1).text_at("error")
+      == "stale_revision"
+    expect shop.approve(people.elm, placed.items[0], revision: 2).status() == 200
+    expect people.release(placed).status() == 201
+  })
+}
