@@ -1,6 +1,7 @@
 // The tests behind `State.rules`. Each compares the state before a change with the state after it.
 // Those about orders read the rows themselves, so that a slip in a route's helper isn't repeated.
 import server/saved_state { Tx }
+import ./road_map { Position }
 import ./state { admin_role, Standing, State }
 
 pub fn admin_appoints(before: State, after: State, tx: Tx) -> Bool {
@@ -50,6 +51,23 @@ pub fn change_cancels_approval(before: State, after: State) -> Bool {
       item.revision > earlier.revision and item.decision is none
     }
   })
+}
+
+// A position is only two names, so a new map can move a sign without changing its item.
+pub fn move_cancels_approval(before: State, after: State) -> Bool {
+  if after.roads.all_changes(before.roads, (_, _, _) => false) { return true }
+  before.orders.all().to_list().all(((order_id, order)) => {
+    order.released_at is not none
+      or before.items.all().under(order_id).to_list().all(((key, earlier)) => {
+        item = after.items.get(key) else return true
+        not is_moved(before, after, earlier.sign.position)
+          or (item.revision > earlier.revision and item.decision is none)
+      })
+  })
+}
+
+fn is_moved(before: State, after: State, position: Position) -> Bool {
+  after.side_of(position) != before.side_of(position)
 }
 
 pub fn release_is_approved(before: State, after: State) -> Bool {

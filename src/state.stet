@@ -4,10 +4,11 @@ import json { Json }
 import server/saved_state { Tx }
 import server/store
 import ./audit { Layout }
+import ./driving
 import ./invariants
 import ./names { Name }
 import ./order { Item, Order, Status }
-import ./road_map { Position, Road, RoadMap }
+import ./road_map { Direction, Position, Road, RoadMap }
 import ./sign { Sign }
 
 // The administrator's role in server/members. It lets them appoint people, and nothing else.
@@ -52,6 +53,19 @@ pub fn State.township_at(self, position: Position) -> Name? {
   road = try @roads.get(position.road)
   is_at_end = position.junction == road.from.junction or position.junction == road.to.junction
   if is_at_end { road.township } else { none }
+}
+
+// Returns the side of its junction that this position is on, or none if it isn't on the map.
+pub fn State.side_of(self, position: Position) -> Direction? {
+  claim every map: RoadMap {
+    if map.roads.get(position.road) == @roads.row(position.road) {
+      result == driving.end_ahead(map, position)?.leaves
+    }
+  }
+
+  road = try @roads.get(position.road)
+  if position.junction == road.to.junction { return road.to.leaves }
+  if position.junction == road.from.junction { road.from.leaves } else { none }
 }
 
 pub fn State.require_on_map(self, position: Position) {
@@ -201,6 +215,12 @@ pub State is saved_state.Stored {
       invariants.change_cancels_approval(before, after),
     )
     proved require change_cancels
+
+    move_cancels = tx.keeps_rule(
+      "a sign that the map moves has a new revision and no approval",
+      invariants.move_cancels_approval(before, after),
+    )
+    proved require move_cancels
 
     is_approved =
       tx.keeps_rule("a release needs every approval", invariants.release_is_approved(before, after))

@@ -126,6 +126,22 @@ test "a changed sign has a new revision and no approval" {
   expect broken == "a changed sign has a new revision and no approval"
 }
 
+test "a sign that the map moves has a new revision and no approval" {
+  rule = "a sign that the map moves has a new revision and no approval"
+  before = if each(true, false) { with_approved_order() } else { with_order() }
+  expect broken_rule(before, "cleo", state => state.roads.remove("de")) == rule
+
+  // The sign stands at the end of de that reaches e.
+  leaves = each(road_map.Direction.all)
+  expect broken_rule(before, "cleo", state => {
+    expect state.roads.update("de", road => road.to.leaves = leaves)
+  }) == if leaves is :w { none } else { rule }
+
+  expect broken_rule(before, "cleo", state => {
+    expect state.roads.update("de", road => road.from.leaves = leaves)
+  }) is none
+}
+
 fn mark_released(edit state: State) {
   expect state.orders.update("o", placed => placed.released_at = Moment.epoch())
 }
