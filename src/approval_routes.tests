@@ -100,3 +100,44 @@ test "a map that puts a sign on another side of its junction cancels its approva
     expect people.release(placed).status() == 201
   })
 }
+
+test "a new map leaves the decisions on signs that stay where they are" with scenarios {
+  with_shop(people => {
+    placed = people.approved_order()
+
+    // The road from a is split by a new junction, and the one from d is written end for end.
+    var redrawn = county.map()
+    redrawn.roads["ax"] = county.road("a", "x", :e, 0.5).1
+    redrawn.roads["ab"] = county.road("x", "b", :e, 0.5).1
+    redrawn.roads["de"] = county.road("e", "d", :w, 3).1
+    expect people.clerk.put("/map", json.encode(redrawn)).status() == 204
+    expect people.release(placed).status() == 201
+  })
+}
+
+test "a sign that leaves the map and comes back has to be approved again" with scenarios {
+  with_shop(people => {
+    placed = people.approved_order()
+    var closed = county.map()
+    _ = closed.roads.swap_remove("de")
+    expect people.clerk.put("/map", json.encode(closed)).status() == 204
+    expect people.statuses(placed) == "approved obsolete"
+    expect people.clerk.put("/map", json.encode(county.map())).status() == 204
+    expect people.statuses(placed) == "approved pending"
+  })
+}
+
+test "a released order stays as it was when its road is surveyed again" with scenarios {
+  with_shop(people => {
+    placed = people.place_order([county.sign("bd>d", "Fenwick", :ahead, 5)])
+    expect shop.approve(people.elm, placed.items[0]).status() == 200
+    expect people.release(placed).status() == 201
+    released = people.clerk.get(placed.path).body
+
+    var resurveyed = county.map()
+    edit road = resurveyed.roads.get("bd") else panic("it's in the county")
+    road.to.leaves = :sw
+    expect people.clerk.put("/map", json.encode(resurveyed)).status() == 204
+    expect people.clerk.get(placed.path).body == released
+  })
+}

@@ -30,12 +30,13 @@ fn has_same_layout(before: State, after: State) -> Bool {
     and after.signs.all_changes(before.signs, (_, _, _) => false)
 }
 
-// Taking a decision away is deciding too, unless it goes because the sign has changed.
+// Taking a decision away is deciding too, unless it goes because the sign has changed or moved.
 pub fn township_decides(before: State, after: State, tx: Tx) -> Bool {
   after.items.all_changes(before.items, (_, was, now) => {
     item = now else return true
     if item.decision == was?.decision { return true }
     if item.decision is none and item.sign != was?.sign { return true }
+    if item.decision is none and is_moved(before, after, item.sign.position) { return true }
     before.roles.get(tx.user_id) is some(:official(official))
       and before.roads.get(item.sign.position.road)?.township == official.township
       and (item.decision is none or item.decision?.township == official.township)

@@ -30,6 +30,11 @@ pub fn Item.correct(edit self, sign: Sign) {
 
   if sign == @sign { return }
   @sign = sign
+  @revise()
+}
+
+// The township has to look at the item again.
+pub fn Item.revise(edit self) {
   @revision += 1
   @decision = none
 }

@@ -42,10 +42,35 @@ pub fn State.road_map(self) -> RoadMap {
 }
 
 pub fn State.replace_map(edit self, map: RoadMap) {
+  before = copy self
   _ = @roads.remove_range(:all)
   _ = @places.remove_range(:all)
   for name, road in map.roads { @roads.put(name, road) }
   for place, junction in map.places { @places.put(place, junction) }
+  @revise_moved_items(before)
+}
+
+// A sign that's now on another side of its junction isn't where its township saw it.
+fn State.revise_moved_items(edit self, before: State) {
+  keys = @items.all().keys()
+  for done, key in keys {
+    invariant every i in done..keys.size { @items.row(keys[i]) == (old @items).row(keys[i]) }
+    invariant every i in 0..done {
+      if (old @items).row(keys[i]) is some(earlier)
+          and @orders.row(keys[i].0)?.released_at is none
+          and @side_of(earlier.sign.position) != before.side_of(earlier.sign.position) {
+        @items.row(keys[i]) is some(later)
+          and later.revision > earlier.revision
+          and later.decision is none
+      }
+    }
+
+    if @orders.get(key.0)?.released_at is not none { continue }
+    var item = @items.get(key) else panic("the key is from this table")
+    if @side_of(item.sign.position) == before.side_of(item.sign.position) { continue }
+    item.revise()
+    @items.put(key, item)
+  }
 }
 
 // Returns the township that's responsible for this position, or none if it isn't on the map.

@@ -142,6 +142,17 @@ test "a sign that the map moves has a new revision and no approval" {
   }) is none
 }
 
+test "a new map erases a decision only if it moves that sign" {
+  (road, rule): (Name, Text?) =
+    each(("de", none), ("bs", "only a road's township decides on its signs"))
+  broken = broken_rule(with_approved_order(), "cleo", state => {
+    state.roads.remove(road)
+    edit_item(edit state, item => item.revise())
+  })
+
+  expect broken == rule
+}
+
 fn mark_released(edit state: State) {
   expect state.orders.update("o", placed => placed.released_at = Moment.epoch())
 }
