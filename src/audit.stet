@@ -54,8 +54,6 @@ pub fn Layout.new(map: RoadMap, take signs: Map<Text, Sign>) -> Layout {
   spec all = driving.listed(signs)
   spec var done = 0
   for _, sign in signs {
-    invariant done == all.size - _rest.size() and 0 <= done <= all.size
-
     spec earlier = guides
     post_lines(edit guides, network, keys, sign)
     proof index_grows(earlier, guides, network, map, all[..done], sign)

@@ -109,8 +109,6 @@ proof fn trips_agree(
       (trip.junction_after(roads, numbered[i]) == trip.junction_after(roads, numbered[j]))
         == (route[i].junction == route[j].junction)
     }
-  } by {
-    network.junctions_are_right(roads, layout.map, numbered[i], numbered[j], place)
   }
 
   network.junctions_are_right(roads, layout.map, numbered[route.size - 1], numbered[0], place)
@@ -192,7 +190,6 @@ proof fn trip_is_drive(layout: Layout, from: Position, place: Text, route: [Posi
     layout.network.approach_at(route[i]) == numbered[i]
       and layout.network.approaches.get(numbered[i])?.position == route[i]
   } by {
-    prove driving.end_ahead(layout.map, route[i]) is not none
     network.approach_is_right(layout.network, layout.map, route[i], numbered[i])
   }
 
@@ -203,7 +200,6 @@ proof fn trip_is_drive(layout: Layout, from: Position, place: Text, route: [Posi
     numbered[0],
     place,
   )
-  prove posted(layout.guides, place, numbered[0]) is not none
   if layout.guides.get(place) is some(guide) { trips_agree(layout, place, guide, numbered, route) }
   lengths_agree(layout, numbered[1..], route[1..])
 }
