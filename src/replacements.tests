@@ -1,0 +1,90 @@
+// What happens to a removal when its order changes the signs that were to replace the old one.
+import json
+import server/scenarios
+import ./county
+import ./order_views { OrderView }
+import ./shop { People, Placed, approve }
+import ./village { at_church, at_store, with_village }
+
+// An order that replaces the sign at the store. It has the new sign, and then the removal.
+fn replacement_order(people: People) -> Placed {
+  worn = people.record(county.sign("Main 2>store", "Millbrook", :left, 3))
+  people.place_order([at_store], [worn])
+}
+
+fn approved_by_elm(people: People, take placed: Placed) -> Placed {
+  for item in placed.items { expect approve(people.elm, item).status() == 200 }
+  placed
+}
+
+fn view(people: People, placed: Placed) -> OrderView {
+  json.decode<OrderView>(people.clerk.get(placed.path).body)
+}
+
+// Lists each item's status and revision, as in "approved 1, pending 2".
+fn revisions(people: People, placed: Placed) -> Text {
+  view(people, placed).items.map(item => "{item.status.name} {item.revision}").join(", ")
+}
+
+test "a removal has to be approved again when its replacement is dropped" with scenarios {
+  with_village(people => {
+    placed = approved_by_elm(people, replacement_order(people))
+    expect people.clerk.delete(placed.items[0]).status() == 204
+
+    refused = people.release(placed)
+    expect refused.status() == 409 and refused.text_at("error") == "not_approved"
+    expect revisions(people, placed) == "pending 2"
+    shown = view(people, placed)
+    expect shown.items[0].decision is none and shown.awaiting == ["Elm"]
+    stale = approve(people.elm, placed.items[1], revision: 1)
+    expect stale.status() == 409 and stale.text_at("error") == "stale_revision"
+
+    expect approve(people.elm, placed.items[1], revision: 2).status() == 200
+    released = people.release(placed)
+    expect released.status() == 201
+    expect released.int_at("make.size") == 0 and released.int_at("remove.size") == 1
+  })
+}
+
+test "a replacement that moves to another township's road doesn't take the approval along"
+    with scenarios {
+  with_village(people => {
+    placed = approved_by_elm(people, replacement_order(people))
+    in_oak = county.sign("Mill>store", "Lakeside", :left, 1)
+    with_lake = people.clerk.get("/map").body.replace(`"places":{`, `"places":{"Lakeside":"lake",`)
+    expect people.clerk.put("/map", with_lake).status() == 204
+    expect people.clerk.put(placed.items[0], json.encode(in_oak)).status() == 200
+    expect approve(people.oak, placed.items[0], revision: 2).status() == 200
+
+    expect people.release(placed).status() == 409
+    expect revisions(people, placed) == "approved 2, pending 2"
+  })
+}
+
+test "a replacement that moves away cancels the removal in its own order alone" with scenarios {
+  with_village(people => {
+    placed = approved_by_elm(people, replacement_order(people))
+    worn = people.clerk.get("/signs").text_at("signs.0.id")
+    other = approved_by_elm(people, people.place_order([], [worn]))
+    expect people.clerk.put(placed.items[0], json.encode(at_church)).status() == 200
+    expect revisions(people, placed) == "pending 2, pending 2"
+    expect revisions(people, other) == "approved 1"
+  })
+}
+
+test "a removal that's pending or rejected gets a new revision too" with scenarios {
+  is_rejected = each(false, true)
+  with_village(people => {
+    placed = replacement_order(people)
+    if is_rejected {
+      rejection = `{"revision":1,"reason":"It's only faded."}`
+      expect people.elm.post("{placed.items[1]}/rejection", rejection).status() == 200
+    }
+
+    expect people.clerk.delete(placed.items[0]).status() == 204
+    expect revisions(people, placed) == "pending 2"
+    expect view(people, placed).items[0].decision is none
+    stale = approve(people.elm, placed.items[1], revision: 1)
+    expect stale.status() == 409 and stale.text_at("error") == "stale_revision"
+  })
+}
