@@ -1,6 +1,7 @@
 // The tests behind `State.rules`. Each compares the state before a change with the state after it.
 // Those about orders read the rows themselves, so that a slip in a route's helper isn't repeated.
 import server/saved_state { Tx }
+import ./order { Item }
 import ./road_map { Position }
 import ./state { admin_role, Standing, State }
 
@@ -69,6 +70,28 @@ pub fn move_cancels_approval(before: State, after: State) -> Bool {
 
 fn is_moved(before: State, after: State, position: Position) -> Bool {
   after.side_of(position) != before.side_of(position)
+}
+
+// A township approves a removal along with the signs that its order makes at that position.
+pub fn lost_replacement_cancels_approval(before: State, after: State) -> Bool {
+  after.items.all_changes(before.items, ((order_id, _), was, now) => {
+    position = abandoned_position(was, now) else return true
+    after.items.all().under(order_id).to_list().all(((key, item)) => {
+      earlier = before.items.get(key) else return true
+      earlier.removes is none
+        or earlier.sign.position != position
+        or (item.revision > earlier.revision and item.decision is none)
+    })
+  })
+}
+
+// Returns the position where an item was to make a sign, if it no longer is.
+fn abandoned_position(was: Item?, now: Item?) -> Position? {
+  earlier = try was
+  if earlier.removes is not none { return none }
+  position = earlier.sign.position
+  if now is some(item) and item.removes is none and item.sign.position == position { return none }
+  position
 }
 
 pub fn release_is_approved(before: State, after: State) -> Bool {

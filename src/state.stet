@@ -55,6 +55,11 @@ fn State.revise_moved_items(edit self, before: State) {
   keys = @items.all().keys()
   for done, key in keys {
     invariant every i in done..keys.size { @items.row(keys[i]) == (old @items).row(keys[i]) }
+    invariant every any_key: (Text, Text) {
+      @items.row(any_key)?.sign == (old @items).row(any_key)?.sign
+        and @items.row(any_key)?.removes == (old @items).row(any_key)?.removes
+    }
+
     invariant every i in 0..done {
       if (old @items).row(keys[i]) is some(earlier)
           and @orders.row(keys[i].0)?.released_at is none
@@ -246,6 +251,12 @@ pub State is saved_state.Stored {
       invariants.move_cancels_approval(before, after),
     )
     proved require move_cancels
+
+    loss_cancels = tx.keeps_rule(
+      "a removal that loses a replacement has a new revision and no approval",
+      invariants.lost_replacement_cancels_approval(before, after),
+    )
+    proved require loss_cancels
 
     is_approved =
       tx.keeps_rule("a release needs every approval", invariants.release_is_approved(before, after))

@@ -153,6 +153,43 @@ test "a new map erases a decision only if it moves that sign" {
   expect broken == rule
 }
 
+// The order also has the item "r", which removes the sign "worn" from where its new sign goes. Oak
+// has approved just that.
+fn with_replacement() -> State {
+  var state = with_order()
+  approved = with_approved_order().items.get(("o", "i")) else panic("it's in the order")
+  state.signs.put("worn", Standing { sign: approved.sign })
+  state.items.put(("o", "r"), Item { ..approved, removes: "worn" })
+  state
+}
+
+fn edit_removal(edit state: State, change: fn(edit Item)) {
+  expect state.items.update(("o", "r"), change)
+}
+
+type Loss = dropped | moved | made_a_removal
+
+fn lose_replacement(edit state: State, loss: Loss) {
+  match loss {
+    :dropped => state.items.remove(("o", "i"))
+    :moved => edit_item(edit state, item => item.correct(county.first_turn))
+    :made_a_removal => edit_item(edit state, item => {
+      item = Item { sign: item.sign, removes: "worn", revision: 2 }
+    })
+  }
+}
+
+test "a removal that loses a replacement has a new revision and no approval" {
+  var before = with_replacement()
+  if each(true, false) { edit_removal(edit before, item => item.decision = none) }
+
+  // It's no excuse that another replacement is left.
+  before.items.put(("o", "spare"), Item { sign: county.second_turn })
+  loss = each(Loss.all)
+  expect broken_rule(before, "cleo", state => lose_replacement(edit state, loss))
+    == "a removal that loses a replacement has a new revision and no approval"
+}
+
 fn mark_released(edit state: State) {
   expect state.orders.update("o", placed => placed.released_at = Moment.epoch())
 }
