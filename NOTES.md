@@ -4,7 +4,6 @@
 - **When do "approved signs" have to lead somewhere?** Townships approve one at a time, so the signs that are approved so far can't always make a whole trip. Here a sign can be approved only while its whole order passes the check, and the order is checked again at its release. From then on the rule holds at all times.
 - **What if the roads change under released signs?** A map, or a correction to the existing signs, that would make a released sign lead drivers astray is refused. So to close a road, first release an order that signs another way. Even renaming a road that has a released sign, or a place that one names, is refused until the sign is removed. If the owner would rather record the change and be warned, rules 1 and 2 would hold only on the day of release.
 - **Which signs are "related"?** Here, those of one order. An order is checked without any other open order, so signs that need each other can't be released apart.
-- **Does a township approve each item, or the order as it stood?** Here, each item. So if it approves a new sign and the removal of the old one, a clerk can drop the new sign and release the removal alone, provided that no other sign needs it. The alternative is that dropping an item cancels the order's other approvals.
 - **Should a rejection stick?** Here, a clerk can drop a rejected item and add the same sign again, or change it and change it back. It's then pending, so it still needs the township, but the rejection and its reason are gone. The alternative is to keep each order's past decisions.
 - **Is a clerk trusted with who owns a road?** Here, yes, since it's part of the map. A clerk can give Oak's road to Elm, release a sign that Elm approves and Oak had rejected, and give the road back. A clerk can also delete the record of an existing sign without its township. The alternative is that the township, or the administrator, has to agree to those.
 - **Has a sign moved if the map changes under it?** Here, yes, if its road now reaches its junction from another compass point, even when that only corrects a survey. The map has no coordinates, so a junction that keeps its name is taken to be the same one.
@@ -18,6 +17,7 @@
 4. No sign on my township's roads is made or listed for removal unless my township approved it.
 5. If a sign's text, arrow or position changes, our approval is canceled. We never approve a version that we haven't seen.
 6. An order is released whole and once, with the old signs to remove, and never changes afterward.
+7. If an order loses a sign that was to replace one of ours, the old sign isn't listed for removal until we approve that again.
 
 ## Other rules
 - All roads are two-way. Two can't leave a junction by the same compass point, and none has both ends at one junction. A road has one township, so one that crosses a township line needs a junction there.
@@ -29,8 +29,8 @@
 - Several signs can share a position if they name different places. An order never removes a sign that it doesn't list.
 - A released sign counts as standing at once, and a removed one as gone. Installation isn't tracked.
 - A new map or a newly recorded sign may make a released sign's mileage wrong. That's accepted, and listed under /problems.
-- Saving a sign unchanged keeps its approval, and so does changing another item. Changing it back doesn't restore one.
-- A township can change its decision until the release. Nobody else can erase it, even a rejection, except by changing the sign, moving it with a new map, or dropping the item. The decision stands if its official is dismissed, but counts only while the road is that township's, and the road's new township can replace it.
+- Saving a sign unchanged keeps its approval, and so does changing another item, unless a removal loses a replacement by that. Changing it back doesn't restore one.
+- A township can change its decision until the release. Nobody else can erase it, even a rejection, except by changing the sign, moving it with a new map, dropping the item, or taking away a removal's replacement. The decision stands if its official is dismissed, but counts only while the road is that township's, and the road's new township can replace it.
 - An item is `obsolete` if its position has left the map, or the sign that it removes is gone. It has to be corrected or dropped before the release. If its position comes back to the map, it has to be approved again.
 - An empty order can't be released. Nor can one that would leave more than 2,000 signs standing, and that's only found at its release.
 - A person has one role. The administrator can give themselves one too.

@@ -31,13 +31,15 @@ fn has_same_layout(before: State, after: State) -> Bool {
     and after.signs.all_changes(before.signs, (_, _, _) => false)
 }
 
-// Taking a decision away is deciding too, unless it goes because the sign has changed or moved.
+// Taking a decision away is deciding too, unless it goes because the sign has changed or moved, or
+// a removal has lost a replacement.
 pub fn township_decides(before: State, after: State, tx: Tx) -> Bool {
-  after.items.all_changes(before.items, (_, was, now) => {
+  after.items.all_changes(before.items, ((order_id, _), was, now) => {
     item = now else return true
     if item.decision == was?.decision { return true }
     if item.decision is none and item.sign != was?.sign { return true }
     if item.decision is none and is_moved(before, after, item.sign.position) { return true }
+    if item.decision is none and loses_replacement(before, after, order_id, item) { return true }
     before.roles.get(tx.user_id) is some(:official(official))
       and before.roads.get(item.sign.position.road)?.township == official.township
       and (item.decision is none or item.decision?.township == official.township)
@@ -76,12 +78,40 @@ fn is_moved(before: State, after: State, position: Position) -> Bool {
 pub fn lost_replacement_cancels_approval(before: State, after: State) -> Bool {
   after.items.all_changes(before.items, ((order_id, _), was, now) => {
     position = abandoned_position(was, now) else return true
-    after.items.all().under(order_id).to_list().all(((key, item)) => {
-      earlier = before.items.get(key) else return true
-      earlier.removes is none
-        or earlier.sign.position != position
-        or (item.revision > earlier.revision and item.decision is none)
-    })
+    revises_removals_at(before, after, order_id, position)
+  })
+}
+
+fn revises_removals_at(before: State, after: State, order_id: Str, position: Position) -> Bool {
+  claim result == every key: (Text, Text) {
+    if key.0 == order_id
+        and before.items.row(key) is some(earlier)
+        and after.items.row(key) is some(item)
+        and earlier.removes is not none
+        and earlier.sign.position == position {
+      item.revision > earlier.revision and item.decision is none
+    }
+  }
+
+  after.items.all().under(order_id).to_list().all(((key, item)) => {
+    earlier = before.items.get(key) else return true
+    earlier.removes is none
+      or earlier.sign.position != position
+      or (item.revision > earlier.revision and item.decision is none)
+  })
+}
+
+fn loses_replacement(before: State, after: State, order_id: Str, item: Item) -> Bool {
+  claim every key: (Text, Text) {
+    if item.removes is not none
+        and key.0 == order_id
+        and abandoned_position(before.items.row(key), after.items.row(key)) == item.sign.position {
+      result
+    }
+  }
+
+  item.removes is not none and before.items.all().under(order_id).keys().any(key => {
+    abandoned_position(before.items.get(key), after.items.get(key)) == item.sign.position
   })
 }
 

@@ -39,6 +39,13 @@ pub fn Item.revise(edit self) {
   @decision = none
 }
 
+pub spec fn Item.is_revision_of(self, earlier: Item) -> Bool {
+  @sign == earlier.sign
+    and @removes == earlier.removes
+    and @revision > earlier.revision
+    and @decision is none
+}
+
 // `seen` is the revision that the official was looking at.
 pub fn Item.decide(edit self, seen: Int, decision: Decision) {
   claim fails == (seen != @revision)

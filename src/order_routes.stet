@@ -78,7 +78,11 @@ fn create(caller: Appointed, request: Request, new: NewOrder) -> Response {
     spec earlier = state.items
     for item in new.items {
       invariant every key: (Text, Text) {
-        earlier.row(key) is none or state.items.row(key) == earlier.row(key)
+        if earlier.row(key) is none {
+          state.items.row(key)?.decision is none
+        } else {
+          state.items.row(key) == earlier.row(key)
+        }
       }
 
       _ = insert_item(edit state, edit tx, order_id, item)
@@ -147,8 +151,10 @@ fn correct_item(
     }
 
     state.require_on_map(sign.position)
+    was_at = item.sign.position
     item.correct(sign)
     state.items.put((order_id, item_id), item)
+    if sign.position != was_at { state.revise_removals_at(order_id, was_at) }
     http.json_of(200, ItemView(state, item_id, item))
   })
 }
@@ -156,8 +162,9 @@ fn correct_item(
 fn drop_item(caller: Appointed, request: Request, order_id: Str, item_id: Str) -> Response {
   database.write(request, caller.by, (state, tx) => {
     access.require_clerk(state, tx)
-    _ = state.open_item(order_id, item_id)
+    item = state.open_item(order_id, item_id)
     state.items.remove((order_id, item_id))
+    if item.removes is none { state.revise_removals_at(order_id, item.sign.position) }
     http.empty(204)
   })
 }

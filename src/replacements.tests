@@ -1,5 +1,6 @@
 // What happens to a removal when its order changes the signs that were to replace the old one.
 import json
+import tasks
 import server/scenarios
 import ./county
 import ./order_views { OrderView }
@@ -86,5 +87,69 @@ test "a removal that's pending or rejected gets a new revision too" with scenari
     expect view(people, placed).items[0].decision is none
     stale = approve(people.elm, placed.items[1], revision: 1)
     expect stale.status() == 409 and stale.text_at("error") == "stale_revision"
+  })
+}
+
+test "a removal stays approved while its replacements stay at its position" with scenarios {
+  with_village(people => {
+    (clerk, placed) = (people.clerk, approved_by_elm(people, replacement_order(people)))
+    corrected = county.sign("Main 2>store", "Millbrook", :left, 2.25)
+    expect clerk.put(placed.items[0], json.encode(corrected)).status() == 200
+    added = clerk.post("{placed.path}/items", json.object().put("make", at_church).finish())
+    expect clerk.delete("{placed.path}/items/{added.text_at("id")}").status() == 204
+
+    expect revisions(people, placed) == "pending 2, approved 1"
+    expect approve(people.elm, placed.items[0], revision: 2).status() == 200
+    expect people.release(placed).status() == 201
+  })
+}
+
+test "each loss cancels every removal at that position, and nothing else does" with scenarios {
+  with_village(people => {
+    clerk = people.clerk
+    old_signs = ["Main 2>store", "Main 2>store", "Main 2>church"].map(position => {
+      people.record(county.sign(position, "Troy", :ahead, 40))
+    })
+
+    from_lake = county.sign("Main 3>store", "Millbrook", :right, 2)
+    placed = approved_by_elm(people, people.place_order([from_lake], old_signs))
+
+    // One replacement arrives by a correction, and another is added.
+    expect clerk.put(placed.items[0], json.encode(at_store)).status() == 200
+    added = clerk.post("{placed.path}/items", json.object().put("make", at_store).finish())
+    expect revisions(people, placed) == "pending 2, approved 1, approved 1, approved 1, pending 1"
+
+    expect clerk.delete("{placed.path}/items/{added.text_at("id")}").status() == 204
+    expect revisions(people, placed) == "pending 2, pending 2, pending 2, approved 1"
+
+    expect approve(people.elm, placed.items[0], revision: 2).status() == 200
+    expect approve(people.elm, placed.items[1], revision: 2).status() == 200
+    expect clerk.delete(placed.items[2]).status() == 204
+    expect revisions(people, placed) == "approved 2, approved 2, approved 1"
+
+    // Bringing the replacement back doesn't restore the approval.
+    expect clerk.put(placed.items[0], json.encode(at_church)).status() == 200
+    expect clerk.put(placed.items[0], json.encode(at_store)).status() == 200
+    expect revisions(people, placed) == "pending 4, pending 3, approved 1"
+  })
+}
+
+test "however a drop races with an approval and a release, no removal is released alone"
+    with scenarios {
+  with_village(people => {
+    placed = approved_by_elm(people, replacement_order(people))
+    (dropped, _, released) = simulate(only: [], () => {
+      tasks.all(
+        () => people.clerk.delete(placed.items[0]),
+        () => approve(people.elm, placed.items[1]),
+        () => people.release(placed),
+      )
+    })
+
+    expect (dropped.status(), released.status(), revisions(people, placed)) is (
+      204,
+      409,
+      "pending 2",
+    ) | (409, 201, "released 1, released 1")
   })
 }

@@ -56,8 +56,11 @@ fn State.revise_moved_items(edit self, before: State) {
   for done, key in keys {
     invariant every i in done..keys.size { @items.row(keys[i]) == (old @items).row(keys[i]) }
     invariant every any_key: (Text, Text) {
-      @items.row(any_key)?.sign == (old @items).row(any_key)?.sign
-        and @items.row(any_key)?.removes == (old @items).row(any_key)?.removes
+      @items.row(any_key) == (old @items).row(any_key)
+        or ((old @items).row(any_key) is some(earlier)
+          and @side_of(earlier.sign.position) != before.side_of(earlier.sign.position)
+          and @items.row(any_key) is some(later)
+          and later.is_revision_of(earlier))
     }
 
     invariant every i in 0..done {
@@ -151,6 +154,40 @@ pub fn State.require_open(self, order_id: Str) {
 pub fn State.open_item(self, order_id: Str, item_id: Str) -> Item {
   @require_open(order_id)
   error.found(@items.get((order_id, item_id)))
+}
+
+// The order has lost a sign that it was to make here, so the township has to look again at any that
+// it takes down.
+pub fn State.revise_removals_at(edit self, order_id: Str, position: Position) {
+  claim every key: (Text, Text) {
+    if (old @items).row(key) is some(earlier)
+        and key.0 == order_id
+        and earlier.removes is not none
+        and earlier.sign.position == position {
+      @items.row(key) is some(later) and later.is_revision_of(earlier)
+    } else {
+      @items.row(key) == (old @items).row(key)
+    }
+  }
+
+  keys = @items.all().under(order_id).keys()
+  for done, key in keys {
+    invariant every other: (Text, Text) {
+      if (old @items).row(other) is some(earlier)
+          and keys[..done].has(other)
+          and earlier.removes is not none
+          and earlier.sign.position == position {
+        @items.row(other) is some(later) and later.is_revision_of(earlier)
+      } else {
+        @items.row(other) == (old @items).row(other)
+      }
+    }
+
+    var item = @items.get(key) else panic("the key is from this table")
+    if item.removes is none or item.sign.position != position { continue }
+    item.revise()
+    @items.put(key, item)
+  }
 }
 
 // Takes down the order's old signs, and puts up its new ones, each under its item's id.

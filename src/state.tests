@@ -190,6 +190,34 @@ test "a removal that loses a replacement has a new revision and no approval" {
     == "a removal that loses a replacement has a new revision and no approval"
 }
 
+test "a clerk erases a decision on another item only if it's a removal that loses a replacement" {
+  refused = "only a road's township decides on its signs"
+  approved = with_replacement().items.get(("o", "r")) else panic("it's in the order")
+  (order_id, other, rule): (Text, Item, Text?) = each(
+    ("o", approved, none),
+    ("o", Item { ..approved, removes: none }, refused),
+    ("o", Item { ..approved, sign: county.sign("de>d", "Ashby", :left, 3) }, refused),
+    ("p", approved, refused),
+  )
+
+  var before = with_order()
+  before.items.put((order_id, "r"), other)
+  loss = each(Loss.all)
+  expect broken_rule(before, "cleo", state => {
+    lose_replacement(edit state, loss)
+    expect state.items.update((order_id, "r"), item => item.revise())
+  }) == rule
+}
+
+test "a replacement that stays at its position doesn't let a clerk erase the removal's decision" {
+  broken = broken_rule(with_replacement(), "cleo", state => {
+    edit_item(edit state, item => item.correct(county.sign("de>e", "Fenwick", :ahead, 2)))
+    edit_removal(edit state, item => item.revise())
+  })
+
+  expect broken == "only a road's township decides on its signs"
+}
+
 fn mark_released(edit state: State) {
   expect state.orders.update("o", placed => placed.released_at = Moment.epoch())
 }
