@@ -8,4 +8,6 @@ limits src/main.stet
   may edit ($DATA or data) including $MORE_DATA
   // Anyone can sign up, so every other module's routes have to take an `access.Appointed`.
   only src/accounts may use http.SignedIn.admit, http.Anyone.admit
+  // A warning is only shown, so the code that approves and releases orders can't ask for one.
+  only src/order_routes may use src/warnings.stet
   nobody may use saved_state.Tx.skip_proof

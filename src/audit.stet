@@ -182,7 +182,7 @@ pub fn Layout.broken_trips(self, ids: Set<Text>) -> List<Problem> {
   broken
 }
 
-fn Layout.check(self, position: Position, line: Line) -> Finding? {
+pub fn Layout.check(self, position: Position, line: Line) -> Finding? {
   // A line that passes leads to its place, and is within half a mile of the distance driven.
   claim if result is none { @world().is_good(position, line) }
   claim if result?.fault == :wrong_miles { @world().leads_there(position, line.place) }

@@ -2,9 +2,10 @@
 // township's approval. NOTES.md lists the rules that must always hold.
 //
 // network.stet numbers the map, trip.stet drives one trip on it, audit.stet checks each sign by its
-// trip, and advice.stet finds the signs that are missing. state.stet has the stored data,
-// invariants.stet the rules for changing it, and access.stet says who may do what. driving.stet
-// says what a good sign is, and proofs/ has the lemmas which show that the check agrees with it.
+// trip, advice.stet finds the signs that are missing, and warnings.stet the old ones that may be
+// misspelled. state.stet has the stored data, invariants.stet the rules for changing it, and
+// access.stet says who may do what. driving.stet says what a good sign is, and proofs/ has the
+// lemmas which show that the check agrees with it.
 import cores
 import settings
 import system

@@ -1,5 +1,6 @@
 // Taking orders, and correcting their proofs.
 import error
+import format
 import json { Json }
 import server/http { Created, Reply, Request, Response }
 import server/saved_state { Tx }
@@ -12,6 +13,7 @@ import ./paging { Paging }
 import ./report { Report, Skip }
 import ./sign { Sign }
 import ./state { database, State }
+import ./warnings { Warning }
 
 const max_items = 200
 
@@ -56,11 +58,16 @@ fn show(_: Appointed, request: Request, order_id: Str) -> OrderView {
   )
 }
 
-fn list_problems(_: Appointed, request: Request, order_id: Str, query: Skip) -> Report {
+data OrderReport is Json { report: format.Flat<Report>, warnings: List<Warning> }
+
+fn list_problems(_: Appointed, request: Request, order_id: Str, query: Skip) -> OrderReport {
   database.read(request, state => {
     state.require_open(order_id)
-    layout = state.layout_after(order_id)
-    Report(layout, layout.problems_since(state.layout()), query.skip)
+    (before, after) = (state.layout(), state.layout_after(order_id))
+    OrderReport {
+      report: format.Flat(Report(after, after.problems_since(before), query.skip)),
+      warnings: warnings.for_order(before, after),
+    }
   })
 }
 
