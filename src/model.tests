@@ -5,6 +5,7 @@ import ./audit { Finding, Layout, Problem }
 import ./names { Name }
 import ./road_map { Arrow, Direction, Miles, Position, Road, RoadEnd, RoadMap }
 import ./sign { Line, Sign }
+import ./warnings { Warning }
 
 pub data World { map: RoadMap, signs: Map<Text, Sign> }
 
@@ -103,6 +104,38 @@ pub fn World.problems(self) -> List<Problem> {
   problems
 }
 
+// Whether a driver who follows this good line meets `position` before they reach the place.
+fn World.meets(self, start: Position, first: Line, position: Position) -> Bool {
+  place = first.place.lower_ascii()
+  var at = copy start
+  while @map.places.get(place) != at.junction {
+    if at == position { return true }
+    at = (@drive(at, @lines_at(at, place).first()?.arrow else :ahead) else panic("it's good")).0
+  }
+
+  false
+}
+
+// The warnings for an order that makes the signs `made`, and removes those in `removed`.
+fn World.warnings(self, made: Map<Text, Sign>, removed: [Text]) -> List<Warning> {
+  kept = @signs.filter((id, _) => not removed.has(id))
+  var after = World { map: @map, signs: kept }, found = List<Warning>()
+  for id, sign in made { after.signs[id] = sign }
+  for id, sign in kept {
+    places =
+      sign.lines.map(line => line.place).filter(name => not @map.places.has(name.lower_ascii()))
+    is_met = made.values().any(new => new.lines.any(line => {
+      after.finding(new.position, line) is none and after.meets(new.position, line, sign.position)
+    }))
+
+    if is_met and not places.is_empty() {
+      found.push(Warning { sign: id, position: sign.position, places })
+    }
+  }
+
+  found
+}
+
 // A tangle of curving roads between six junctions, with signs that point every which way.
 pub fn random_world(seed: Int) -> World {
   var rng = random.new(seed), map = RoadMap { roads: Map(), places: Map() }, ends = List<RoadEnd>()
@@ -161,4 +194,34 @@ test "the check agrees with the plain version, on worlds that have every kind of
   // These maps are too small for :too_far, which trip.tests covers.
   expect audit.Fault.all.all(fault => faults.has(fault) or fault is :too_far)
   expect good_lines > 500
+}
+
+test "an order's warnings agree with the plain version" {
+  set_time_limit(120s)
+  var warned = 0
+  for seed in 0..5_000 {
+    // Each random sign is made, kept or removed. Few of those are on a trip, so every position has
+    // an old sign too.
+    var rng = random.new(seed), world = random_world(seed)
+    made = world.signs.filter((_, _) => rng.below(2) == 0)
+    world.signs.retain((id, _) => not made.has(id))
+    for name, road in world.map.roads {
+      for end in [road.from, road.to] {
+        place: Name = ["Troy", "Asch", "Bay"][rng.below(3)]
+        world.signs["{name}>{end.junction}"] = Sign {
+          position: Position { road: name, junction: end.junction },
+          lines: [Line { place, arrow: :ahead, miles: 1 }],
+        }
+      }
+    }
+
+    removed = world.signs.keys().filter(_ => rng.below(4) == 0)
+    var after = world.signs.filter((id, _) => not removed.has(id))
+    for id, sign in made { after[id] = sign }
+    found = warnings.for_order(Layout(world.map, world.signs), Layout(world.map, after))
+    expect found == world.warnings(made, removed)
+    warned += found.size
+  }
+
+  expect warned > 400
 }
