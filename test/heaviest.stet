@@ -10,9 +10,9 @@ import /src/sign { Line, Sign }
 import ./built { Placed, Report, WithId, send, timed }
 
 const road_count = 5_000
-const trip_length = 500
+pub const trip_length = 500
 const place_count = 2_000
-const sign_count = 2_000
+pub const sign_count = 2_000
 
 // This many signs name every place once between them.
 const set_size = place_count / 8
@@ -20,12 +20,12 @@ const set_size = place_count / 8
 const spellings: List<Text> = ["town", "Town", "tOwn", "toWn", "towN", "TOwn", "ToWn", "TowN"]
 
 // Unicode takes this musical note apart into three characters, to compare it.
-fn name(kind: Str, number: Int) -> Name {
+pub fn name(kind: Str, number: Int) -> Name {
   start = "{kind} {number}"
   start + "\u{1d160}".repeat(80 - start.size)
 }
 
-fn highway() -> RoadMap {
+pub fn highway() -> RoadMap {
   var map = RoadMap { roads: Map(), places: Map() }
   for i in 0..road_count {
     map.roads[name("road", i)] = Road {
@@ -41,7 +41,7 @@ fn highway() -> RoadMap {
   map
 }
 
-fn numbered_sign(number: Int, road: Int, miles: Distance) -> Sign {
+pub fn numbered_sign(number: Int, road: Int, miles: Distance) -> Sign {
   (spelling, first_place) = (spellings[number / set_size], number % set_size * 8)
   Sign {
     position: Position { road: name("road", road), junction: name("junction", road + 1) },

@@ -1,0 +1,87 @@
+// Runs the largest orders on heaviest.stet's map, where no old sign names a place that the map has.
+// One order is warned of every sign, and another loses the replacement of all its removals.
+import exec
+import json
+import web
+import /src/sign { Line, Sign }
+import ./built { Placed, WithId, send, timed }
+import ./heaviest { name, numbered_sign, sign_count, trip_length }
+
+const item_count = 200
+
+data Warning { sign: Text, places: List<Text> }
+data Checked is json.Json { problem_count: Int, warnings: List<Warning> }
+data Item { revision: Int, status: Text }
+data Shown is json.Json { items: List<Item> }
+
+// The first `item_count` are at the start of the longest trip, and the rest are spread along it.
+fn unreadable_sign(number: Int) -> Sign {
+  road = if number < item_count { 0 } else { number % (trip_length - 1) }
+  lines = List.filled_by(8, i => {
+    Line { place: name("nowhere", 8 * number + i), arrow: :ahead, miles: 1 }
+  })
+
+  Sign { position: numbered_sign(number, road, 1).position, lines }
+}
+
+fn make(number: Int) -> Text {
+  json.object().put("make", numbered_sign(number, 0, 499)).finish()
+}
+
+fn place_order(clerk: web.Client, items: [Text]) -> Placed {
+  body = `{"title":"Highway","items":[` + items.join(",") + "]}"
+  json.decode<Placed>(send(clerk, "POST", "/orders", body).body)
+}
+
+fn warn_of_every_sign(clerk: web.Client, ids: List<Text>) {
+  order = place_order(clerk, List.filled_by(item_count, make))
+  timed("warnings", () => {
+    reply = clerk.request("/orders/{order.id}/problems", web.Request { timeout: 60s })
+    Checked { problem_count, warnings } = json.decode<Checked>(reply.body)
+    if problem_count != 0 { panic("a good sign is refused") }
+    if warnings.map(found => found.sign) != ids or warnings.any(found => found.places.size != 8) {
+      panic("a warning is missing")
+    }
+  })
+
+  timed("cancel", () => { _ = send(clerk, "DELETE", "/orders/{order.id}", "") })
+}
+
+fn lose_replacements(clerk: web.Client, official: web.Client, ids: List<Text>) {
+  removals = ids[..item_count - 2].map(id => json.object().put("remove", id).finish())
+  order = place_order(clerk, removals + [make(0), make(1)])
+  for round, replacement in order.items[removals.size..] {
+    // Erasing a decision is the most work for the rules, and a rejection is quick to make.
+    rejection = json.object().put("revision", round + 1).put("reason", "Not yet.").finish()
+    for item in order.items[..removals.size] {
+      _ = send(official, "POST", "/orders/{order.id}/items/{item.id}/rejection", rejection)
+    }
+
+    path: Url = "/orders/{order.id}/items/{replacement.id}"
+    if round == 0 {
+      timed("move", () => {
+        _ = send(clerk, "PUT", path, json.encode(numbered_sign(0, 1, 498)))
+      })
+    } else {
+      timed("drop", () => { _ = send(clerk, "DELETE", path, "") })
+    }
+
+    items = clerk.get_json<Shown>("/orders/{order.id}").items
+    if items[..removals.size].any(item => item != Item { revision: round + 2, status: "pending" }) {
+      panic("a removal keeps its decision")
+    }
+  }
+}
+
+fn main() {
+  var server = built.start()
+  (clerk, official) = built.staff()
+  _ = send(clerk, "PUT", "/map", json.encode(heaviest.highway()))
+  ids = List.filled_by(sign_count, number => {
+    json.decode<WithId>(send(clerk, "POST", "/signs", json.encode(unreadable_sign(number))).body).id
+  })
+
+  warn_of_every_sign(clerk, ids)
+  lose_replacements(clerk, official, ids)
+  if exec.stop(server, :term, 10s) is not :exited(0) { panic("the server didn't stop cleanly") }
+}
