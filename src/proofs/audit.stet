@@ -80,8 +80,6 @@ proof fn trips_agree(
   spec world = layout.world()
   prove every i in 0..route.size {
     guide.posted.get(numbered[i]) == with_lines(none, world.lines_at(route[i], place))
-  } by {
-    guide_agrees(layout, place, guide, numbered[i])
   }
 
   prove every i in 1..route.size {
@@ -123,14 +121,6 @@ proof fn trips_agree(
   prove if world.obeys_signs(place, route) {
     trip.never_increases(guide, numbered) == world.never_increases(place, route)
   }
-}
-
-proof fn guide_agrees(layout: Layout, place: Text, guide: Guide, approach: Size) {
-  require layout.guides.get(place) is some(found) and identical(found, guide)
-  require approach < layout.network.approaches.size
-
-  spec position = layout.network.approaches[approach].position
-  claim guide.posted.get(approach) == with_lines(none, layout.world().lines_at(position, place))
 }
 
 proof fn lengths_agree(layout: Layout, numbered: [Size], route: [Position]) {
@@ -189,8 +179,6 @@ proof fn trip_is_drive(layout: Layout, from: Position, place: Text, route: [Posi
   prove every i in 0..route.size {
     layout.network.approach_at(route[i]) == numbered[i]
       and layout.network.approaches.get(numbered[i])?.position == route[i]
-  } by {
-    network.approach_is_right(layout.network, layout.map, route[i], numbered[i])
   }
 
   network.junctions_are_right(
