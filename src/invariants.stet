@@ -2,7 +2,8 @@
 // Those about orders read the rows themselves, so that a slip in a route's helper isn't repeated.
 import server/saved_state { Tx }
 import ./order { Item }
-import ./road_map { Position }
+import ./road_map { Direction, Position }
+import ./sign { Sign }
 import ./state { admin_role, Standing, State }
 
 pub fn admin_appoints(before: State, after: State, tx: Tx) -> Bool {
@@ -72,6 +73,44 @@ pub fn move_cancels_approval(before: State, after: State) -> Bool {
 
 fn is_moved(before: State, after: State, position: Position) -> Bool {
   after.side_of(position) != before.side_of(position)
+}
+
+// Rule 9 of NOTES.md, for the standing signs, and for the items when the roads change.
+pub fn signs_stay_put(before: State, after: State) -> Bool {
+  standing_stay = after.signs.all_changes(before.signs, (_, was, now) => {
+    was is none or now is none or is_same_standing(before, after, was, now)
+  })
+
+  if after.roads.all_changes(before.roads, (_, _, _) => false) { return standing_stay }
+  standing_stay and after.items.all_changes(before.items, (_, was, now) => {
+    (some(earlier), some(item)) = (was, now) else return true
+    item.sign == earlier.sign
+      or is_carried(
+        earlier.sign,
+        before.side_of(earlier.sign.position),
+        item.sign,
+        after.side_of(item.sign.position),
+      )
+  })
+}
+
+// Whether a standing sign is still there, and has only been carried.
+fn is_same_standing(before: State, after: State, was: Standing?, now: Standing?) -> Bool {
+  (some(earlier), some(standing)) = (was, now) else return false
+  standing.order_id == earlier.order_id
+    and is_carried(
+      earlier.sign,
+      before.side_of(earlier.sign.position),
+      standing.sign,
+      after.side_of(standing.sign.position),
+    )
+}
+
+fn is_carried(earlier: Sign, earlier_side: Direction?, sign: Sign, side: Direction?) -> Bool {
+  sign.lines == earlier.lines
+    and sign.position.junction == earlier.position.junction
+    and side is not none
+    and side == earlier_side
 }
 
 // A township approves a removal along with the signs that its order makes at that position.
@@ -156,16 +195,19 @@ pub fn release_is_whole(before: State, after: State) -> Bool {
       })
   })
 
-  all_carried_out and after.signs.all_changes(before.signs, (sign_id, _, now) => {
+  all_carried_out and after.signs.all_changes(before.signs, (sign_id, was, now) => {
     order_id = now?.order_id else return true
+    if is_same_standing(before, after, was, now) { return true }
     after.orders.get(order_id)?.released_at is not none
       and after.items.get((order_id, sign_id))?.sign == now?.sign
   })
 }
 
 pub fn removal_is_ordered(before: State, after: State) -> Bool {
-  after.signs.all_changes(before.signs, (sign_id, was, _) => {
-    was?.order_id is none or releases_removal_of(before, after, sign_id)
+  after.signs.all_changes(before.signs, (sign_id, was, now) => {
+    was?.order_id is none
+      or is_same_standing(before, after, was, now)
+      or releases_removal_of(before, after, sign_id)
   })
 }
 

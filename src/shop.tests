@@ -1,10 +1,12 @@
 // Helpers for the tests that run the real server on a simulated network, disk and clock.
 import json
 import server/scenarios { Reply, TestClient, anonymous, as_user }
+import ./audit
 import ./county
 import ./main
 import ./order_views { OrderView }
 import ./report { Report }
+import ./road_map { RoadMap }
 import ./sign { Sign }
 import ./state { Official, Role }
 
@@ -42,6 +44,24 @@ pub fn with_shop(scene: fn(People)) {
     expect people.clerk.put("/map", json.encode(county.map())).status() == 204
     scene(people)
   })
+}
+
+pub fn People.supply(self, map: RoadMap) -> Reply { @clerk.put("/map", json.encode(map)) }
+
+// Lists the standing signs' positions, as in "ab>b, de>e".
+pub fn People.standing(self) -> Text {
+  reply = @clerk.get("/signs")
+  List
+    .filled_by(Size(reply.int_at("signs.size")), i => {
+      position = "signs.{i}.sign.position"
+      "{reply.text_at("{position}.road")}>{reply.text_at("{position}.junction")}"
+    })
+    .join(", ")
+}
+
+// Lists the standing signs' problems, each as its sign's id and its fault.
+pub fn People.standing_faults(self) -> List<(Text, audit.Fault)> {
+  json.decode<Report>(@clerk.get("/problems").body).problems.map(found => (found.sign, found.fault))
 }
 
 // Records an existing sign, and returns its id.
@@ -87,6 +107,15 @@ pub fn People.approved_order(self) -> Placed {
 // Lists the status of each item, as in "approved pending".
 pub fn People.statuses(self, placed: Placed) -> Text {
   json.decode<OrderView>(@clerk.get(placed.path).body).items.map(item => item.status.name).join(" ")
+}
+
+// Describes each item, as in "ab>b approved 1, de>e pending 2", where the number is its revision.
+pub fn People.items(self, placed: Placed) -> Text {
+  json.decode<OrderView>(@clerk.get(placed.path).body).items
+    .map(item => {
+      "{item.sign.position.road}>{item.sign.position.junction} {item.status.name} {item.revision}"
+    })
+    .join(", ")
 }
 
 pub fn People.release(self, placed: Placed) -> Reply { @clerk.post("{placed.path}/release", "") }

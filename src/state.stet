@@ -8,7 +8,7 @@ import ./driving
 import ./invariants
 import ./names { Name }
 import ./order { Item, Order, Status }
-import ./road_map { Direction, Position, Road, RoadMap }
+import ./road_map { Direction, Position, Road, RoadEnd, RoadMap }
 import ./sign { Sign }
 
 // The administrator's role in server/members. It lets them appoint people, and nothing else.
@@ -24,9 +24,19 @@ pub Role is Json { tag = :member("role") }
 // recorded.
 pub data Standing { sign: Sign, order_id: Text? = none }
 
+// A road is also found by either of its ends: the junction, and the way that it leaves it.
+pub data RoadIndexes { end: store.Index<(Text, Text)> }
+
+pub RoadIndexes is store.Indexes<Name, Road> {
+  fn add_keys(edit self, _name: Name, road: Road) {
+    @end.add((road.from.junction, road.from.leaves.name))
+    @end.add((road.to.junction, road.to.leaves.name))
+  }
+}
+
 pub type State {
   pub roles: store.Table<Text, Role> = store.Table(),  // by member id
-  pub roads: store.Table<Name, Road> = store.Table(),
+  pub roads: store.Table<Name, Road, store.InMemory, RoadIndexes> = store.Table(),
   pub places: store.Table<Name, Name> = store.Table(),  // the junction that each is at
   pub signs: store.Table<Text, Standing> = store.Table(),
   pub orders: store.Table<Text, Order> = store.Table(),
@@ -47,10 +57,34 @@ pub fn State.replace_map(edit self, map: RoadMap) {
   _ = @places.remove_range(:all)
   for name, road in map.roads { @roads.put(name, road) }
   for place, junction in map.places { @places.put(place, junction) }
+  @carry_signs(before)
   @revise_moved_items(before)
 }
 
-// A sign that's now on another side of its junction isn't where its township saw it.
+fn State.carry_signs(edit self, before: State) {
+  for id in @signs.all().keys() {
+    var standing = @signs.get(id) else panic("the key is from this table")
+    position = @carried(standing.sign.position, before.side_of(standing.sign.position))
+    if position == standing.sign.position { continue }
+    standing.sign.position = position
+    @signs.put(id, standing)
+  }
+}
+
+// Returns where a sign stands now, if the last map had it at `position`, on this side of its
+// junction. It stays on its road while that's at the junction, and if no other takes its place.
+pub fn State.carried(self, position: Position, side: Direction?) -> Position {
+  if @side_of(position) is not none { return position }
+  end = RoadEnd { junction: position.junction, leaves: side else return position }
+  Position { ..position, road: @road_at(end) else position.road }
+}
+
+fn State.road_at(self, end: RoadEnd) -> Name? {
+  @roads.all_with_key(it => it.end, (end.junction, end.leaves.name)).keys().first()
+}
+
+// A sign that's now on another side of its junction, or on another road, isn't where its township
+// saw it.
 fn State.revise_moved_items(edit self, before: State) {
   keys = @items.all().keys()
   for done, key in keys {
@@ -75,7 +109,9 @@ fn State.revise_moved_items(edit self, before: State) {
 
     if @orders.get(key.0)?.released_at is not none { continue }
     var item = @items.get(key) else panic("the key is from this table")
-    if @side_of(item.sign.position) == before.side_of(item.sign.position) { continue }
+    side = before.side_of(item.sign.position)
+    if @side_of(item.sign.position) == side { continue }
+    item.sign.position = @carried(item.sign.position, side)
     item.revise()
     @items.put(key, item)
   }
@@ -316,6 +352,9 @@ pub State is saved_state.Stored {
       "released signs lead to their places",
       invariants.released_signs_lead_there(before, after),
     )
+
+    stay_put = tx.keeps_rule("a carried sign stays put", invariants.signs_stay_put(before, after))
+    proved require stay_put
 
     // Running this would follow every sign once more, while other writers wait. So it's proved
     // instead, and only runs on a change that skips the proofs, as those in the tests do.

@@ -312,3 +312,50 @@ test "released signs lead to their places" {
   twin = Standing { sign: county.second_turn }
   expect broken_rule(before, "cleo", state => state.signs.put("twin", twin)) == rule
 }
+
+// Gives the road de the name "new", and changes no sign.
+fn rename_road(edit state: State) {
+  state.roads.put("new", state.roads.get("de") else panic("it's in the county"))
+  state.roads.remove("de")
+}
+
+test "a carried sign stays put" {
+  rule = "a carried sign stays put"
+  (carried, broken): (Sign, Text?) = each(
+    (county.sign("new>e", "Millbrook", :left, 1), none),
+    (county.sign("new>e", "Millbrook", :left, 1.25), rule),
+    (county.sign("new>d", "Millbrook", :left, 1), rule),
+    (county.sign("bc>c", "Millbrook", :left, 1), rule),
+    (county.sign("ce>e", "Millbrook", :left, 1), rule),
+    (county.sign("nowhere>e", "Millbrook", :left, 1), rule),
+  )
+
+  expect broken_rule(with_order(), "cleo", state => {
+    rename_road(edit state)
+    edit_item(edit state, item => item.correct(carried))
+  }) == broken
+
+  var before = staffed()
+  before.signs.put("worn", Standing { sign: county.second_turn })
+  expect broken_rule(before, "cleo", state => {
+    rename_road(edit state)
+    state.signs.put("worn", Standing { sign: carried })
+  }) == broken
+}
+
+test "a released sign may be carried, but not changed or passed off as a recorded one" {
+  carried = county.sign("new>e", "Millbrook", :left, 1)
+  (standing, rule): (Standing, Text?) = each(
+    (Standing { sign: carried, order_id: "o" }, none),
+    (Standing { sign: carried }, "a released sign comes down only by an order"),
+    (
+      Standing { sign: county.sign("new>e", "Millbrook", :left, 1.25), order_id: "o" },
+      "an order is released whole",
+    ),
+  )
+
+  expect broken_rule(with_released_order(), "cleo", state => {
+    rename_road(edit state)
+    state.signs.put("i", standing)
+  }) == rule
+}

@@ -5,11 +5,12 @@
 // farm - 1 - church - 3 - store - 1 - lake
 import json
 import ./county { road }
-import ./road_map { Road, RoadMap }
-import ./shop { People }
+import ./names { Name }
+import ./road_map { Direction, Distance, Road, RoadEnd, RoadMap }
+import ./shop { People, Placed }
 import ./sign { Sign }
 
-fn map() -> RoadMap {
+pub fn map() -> RoadMap {
   RoadMap {
     roads: Map.of_pairs([
       ("Main 1", Road { ..road("farm", "church", :e, 1).1, township: "Elm" }),
@@ -21,6 +22,28 @@ fn map() -> RoadMap {
   }
 }
 
+// `road_of("Elm", "church e", "barn w", 1)` leaves the church to the east, and the barn to the
+// west.
+pub fn road_of(township: Name, from: Str, to: Str, miles: Distance) -> Road {
+  Road { township, miles, from: road_end(from), to: road_end(to) }
+}
+
+fn road_end(text: Str) -> RoadEnd {
+  (junction, leaves) = text.cut(' ')
+  RoadEnd { junction, leaves: Direction.from_name(leaves else "") else panic("it needs a way") }
+}
+
+// This map without the roads in `gone`, and with those in `given`.
+pub fn redrawn(gone: [Str], given: [(Name, Road)]) -> RoadMap {
+  var changed = map()
+  changed.roads.retain((name, _) => not gone.has(name))
+  for (name, new) in given { changed.roads[name] = new }
+  changed
+}
+
+// Main 2, under another name.
+pub const high: (Name, Road) = ("High", road_of("Elm", "church e", "store w", 3))
+
 // These two lead from the farm to Millbrook.
 pub const at_church: Sign = county.sign("Main 1>church", "Millbrook", :ahead, 5)
 pub const at_store: Sign = county.sign("Main 2>store", "Millbrook", :left, 2)
@@ -30,5 +53,22 @@ pub fn with_village(scene: fn(People)) {
   shop.with_shop(people => {
     expect people.clerk.put("/map", json.encode(map())).status() == 204
     scene(people)
+  })
+}
+
+// The order that released those two signs, and their ids.
+pub data Signed { order: Placed, at_church: Text, at_store: Text }
+
+// Runs the scene once they're released.
+pub fn with_signed_village(scene: fn(People, Signed)) {
+  with_village(people => {
+    order = people.place_order([at_church, at_store])
+    for item in order.items { expect shop.approve(people.elm, item).status() == 200 }
+    released = people.release(order)
+    scene(people, Signed {
+      order,
+      at_church: released.text_at("make.0.id"),
+      at_store: released.text_at("make.1.id"),
+    })
   })
 }
