@@ -2,8 +2,18 @@
 import error
 import ./names { Name }
 import ./sign { Sign }
+import ./works { Works }
 
-pub data Order { title: Name, released_at: Moment? = none }
+// Works can be as large as a map, so they're frozen, and reading an order doesn't copy them.
+pub data Order {
+  title: Name,
+  released_at: Moment? = none,
+  works: Frozen<Works> = Frozen.of(Works {}),
+}
+
+pub fn Order.shown_works(self) -> Works? {
+  if @works.is_empty() { none } else { @works.value }
+}
 
 pub type Reason = Text
   where not it.is_blank() and it.char_count() <= 2_000, "must have 1 to 2,000 characters"

@@ -11,9 +11,11 @@ import ./order { Item, Order }
 import ./order_views { ItemView, OrderView }
 import ./paging { Paging }
 import ./report { Report, Skip }
+import ./road_map { Road }
 import ./sign { Sign }
 import ./state { database, State }
 import ./warnings { Warning }
+import ./works { Works }
 
 const max_items = 200
 
@@ -27,6 +29,11 @@ pub fn add_routes(edit router: http.Router<Text>) {
   router.with(http.Options { max_body: 2 << 20 }, group => {
     // allow(mass-assignment): a clerk describes the whole sign.
     group.write("POST /orders", create)
+  })
+
+  router.with(http.Options { max_body: 8 << 20 }, group => {
+    // allow(mass-assignment): a clerk describes the whole of the works.
+    group.write("PUT /orders/:order_id/works", save_works)
   })
 
   // allow(mass-assignment): a clerk describes the whole sign.
@@ -106,6 +113,22 @@ fn cancel(caller: Appointed, request: Request, order_id: Str) -> Response {
     _ = state.items.remove_range(:under(order_id))
     state.orders.remove(order_id)
     http.empty(204)
+  })
+}
+
+// This has a list for `close`, since a Set would refuse a road that's named twice.
+data NewWorks is Json {
+  roads: Map<Name, Road> = Map(),
+  places: Map<Name, Name> = Map(),
+  close: List<Name> = [],
+}
+
+fn save_works(caller: Appointed, request: Request, order_id: Str, new: NewWorks) -> Response {
+  works = Works { roads: new.roads, places: new.places, close: Set.of(new.close) }
+  database.write(request, caller.by, (state, tx) => {
+    access.require_clerk(state, tx)
+    state.save_works(order_id, works)
+    http.json_of(200, OrderView(state, order_id, error.found(state.orders.get(order_id))))
   })
 }
 

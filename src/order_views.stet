@@ -3,6 +3,7 @@ import json { Json }
 import ./order { Decision, Item, Order, Status }
 import ./sign { Sign }
 import ./state { State }
+import ./works { Works }
 
 pub data DecisionView { township: Text, official: Text, at: Moment, reason: Text? }
 
@@ -52,17 +53,25 @@ pub data OrderView {
   released_at: Moment?,
   awaiting: List<Text>,
   items: List<ItemView>,
+  works: Works?,
 }
 
 pub OrderView is Json
 
 pub fn OrderView.new(state: State, id: Str, order: Order) -> OrderView {
-  Order { title, released_at } = order
+  Order { title, released_at, .. } = order
   items = state.items_of(id).map(((item_id, item)) => {
     view = ItemView(state, item_id, item)
     if released_at is none { view } else { view.as_released() }
   })
 
   undecided = items.filter(item => item.status is :pending).filter_map(item => item.township)
-  OrderView { id, title, released_at, awaiting: Set.of(undecided).keys(), items }
+  OrderView {
+    id,
+    title,
+    released_at,
+    awaiting: Set.of(undecided).keys(),
+    items,
+    works: order.shown_works(),
+  }
 }

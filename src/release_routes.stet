@@ -7,6 +7,7 @@ import ./access { Appointed }
 import ./order_views { DecisionView }
 import ./sign { Sign }
 import ./state { database, State }
+import ./works { Works }
 
 pub fn add_routes(edit router: http.Router<Text>) {
   router.write("POST /orders/:order_id/release", release)
@@ -34,6 +35,7 @@ data WorkList is Json {
   released_at: Moment,
   make: List<ListedSign> = [],
   remove: List<ListedSign> = [],
+  works: Works?,
 }
 
 fn work_list(state: State, order_id: Str) -> WorkList {
@@ -42,6 +44,7 @@ fn work_list(state: State, order_id: Str) -> WorkList {
     order: order_id,
     title: order.title,
     released_at: error.found(order.released_at),
+    works: order.shown_works(),
   }
 
   for (item_id, item) in state.items_of(order_id) {

@@ -9,6 +9,7 @@ import ./report { Report }
 import ./road_map { RoadMap }
 import ./sign { Sign }
 import ./state { Official, Role }
+import ./works { Works }
 
 pub fn with_server(scene: fn()) {
   scenarios.run(main.main, settings: ["ADMIN_NAME=admin", "ADMIN_PASSWORD=admin password"], scene)
@@ -84,6 +85,10 @@ pub fn People.place_order(self, made: [Sign], removed: [Text] = []) -> Placed {
   items =
     List.filled_by(made.size + removed.size, i => "{path}/items/{reply.text_at("items.{i}.id")}")
   Placed { path, items }
+}
+
+pub fn People.plan(self, placed: Placed, works: Works) -> Reply {
+  @clerk.put("{placed.path}/works", json.encode(works))
 }
 
 // Lists an order's problems, as in "stranded at f, no_road at c".

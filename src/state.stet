@@ -6,10 +6,12 @@ import server/store
 import ./audit { Layout }
 import ./driving
 import ./invariants
+import ./map_checks
 import ./names { Name }
 import ./order { Item, Order, Status }
 import ./road_map { Direction, Position, Road, RoadEnd, RoadMap }
 import ./sign { Sign }
+import ./works { Works }
 
 // The administrator's role in server/members. It lets them appoint people, and nothing else.
 pub const admin_role = 1
@@ -190,6 +192,12 @@ pub fn State.require_open(self, order_id: Str) {
 pub fn State.open_item(self, order_id: Str, item_id: Str) -> Item {
   @require_open(order_id)
   error.found(@items.get((order_id, item_id)))
+}
+
+pub fn State.save_works(edit self, order_id: Str, works: Works) {
+  @require_open(order_id)
+  map_checks.require_good_works(works, @road_map())
+  _ = @orders.update(order_id, order => order.works = Frozen.of(works))
 }
 
 // The order has lost a sign that it was to make here, so the township has to look again at any that

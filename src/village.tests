@@ -9,6 +9,7 @@ import ./names { Name }
 import ./road_map { Direction, Distance, Road, RoadEnd, RoadMap }
 import ./shop { People, Placed }
 import ./sign { Sign }
+import ./works { Works }
 
 pub fn map() -> RoadMap {
   RoadMap {
@@ -41,8 +42,16 @@ pub fn redrawn(gone: [Str], given: [(Name, Road)]) -> RoadMap {
   changed
 }
 
+// Works that close the roads in `gone`, and give those in `given`.
+pub fn works_of(gone: [Name], given: [(Name, Road)]) -> Works {
+  Works { roads: Map.of(given, pair => pair), close: Set.of(gone) }
+}
+
 // Main 2, under another name.
 pub const high: (Name, Road) = ("High", road_of("Elm", "church e", "store w", 3))
+
+// A new road from the church.
+pub const lane: (Name, Road) = ("Lane", road_of("Elm", "church s", "homes n", 1))
 
 // These two lead from the farm to Millbrook.
 pub const at_church: Sign = county.sign("Main 1>church", "Millbrook", :ahead, 5)

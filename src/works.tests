@@ -1,0 +1,85 @@
+import error
+import server/scenarios { kill, start }
+import ./order_views { OrderView }
+import ./shop { People, Placed }
+import ./village { high, lane, road_of, with_signed_village, with_village, works_of }
+import ./map_checks
+
+fn shown_works(people: People, placed: Placed) -> Works? {
+  json.decode<OrderView>(people.elm.get(placed.path).body).works
+}
+
+test "a clerk gives an order works, which survive a crash, and drops them" with scenarios {
+  with_village(people => {
+    placed = people.place_order([])
+    expect not people.elm.get(placed.path).body.contains("works")
+    works = Works {
+      ..works_of(["Main 2"], [high, lane]),
+      places: Map.of_pairs([("Newton", "homes")]),
+    }
+
+    expect people.elm.put("{placed.path}/works", json.encode(works)).status() == 403
+    expect people.clerk.put("/orders/nothing/works", json.encode(works)).status() == 404
+
+    saved = people.plan(placed, works)
+    expect saved.status() == 200 and saved.body == people.elm.get(placed.path).body
+    kill()
+    start([])
+    expect shown_works(people, placed) == works
+    expect json.decode<RoadMap>(people.elm.get("/map").body) == village.map()
+
+    dropped = people.clerk.put("{placed.path}/works", each(`{}`, `{"roads":{},"close":[]}`))
+    expect dropped.status() == 200 and not dropped.body.contains("works")
+    expect shown_works(people, placed) is none
+  })
+}
+
+test "each part of the works is optional, and a road may be closed twice" with scenarios {
+  (body, works): (Text, Works) = each(
+    (`{"close":["Main 3","Main 3"]}`, works_of(["Main 3"], [])),
+    (`{"places":{"Millbrook":"lake"}}`, Works { places: Map.of_pairs([("Millbrook", "lake")]) }),
+  )
+
+  with_village(people => {
+    placed = people.place_order([])
+    expect people.clerk.put("{placed.path}/works", body).status() == 200
+    expect shown_works(people, placed) == works
+  })
+}
+
+test "works that would make a bad map are refused, and leave the order as it was" with scenarios {
+  with_signed_village((people, _) => {
+    placed = people.place_order([village.at_store])
+    before = people.plan(placed, works_of([], [lane])).body
+    refusals: List<(Works, Text)> = [
+      (works_of(["Mill"], []), "places.Millbrook"),
+      (works_of(["Nowhere"], []), "close.Nowhere"),
+      (works_of(["Main 3"], [("Main 3", road_of("Elm", "store e", "lake w", 1))]), "close.Main 3"),
+      (works_of([], [("Cut", road_of("Elm", "store n", "pond s", 1))]), "roads.Cut"),
+      (Works { places: Map.of_pairs([("MILLBROOK", "mill")]) }, "places.MILLBROOK"),
+    ]
+
+    for (works, field) in refusals {
+      refused = people.plan(placed, works)
+      expect refused.status() == 400 and refused.text_at("error") == "bad_map"
+      expect refused.text_at("field") == field
+      expect people.clerk.get(placed.path).body == before
+    }
+  })
+}
+
+test "the limits on a map are those of the planned map" {
+  var works = Works {}
+  for i in 0..4_996 {
+    works.roads["r{i}"] = road_of("Elm", "j{i} e", "j{i + 1} w", 1)
+  }
+
+  for i in 0..1_999 { works.places["p{i}"] = "j0" }
+  map_checks.require_good_works(works, village.map())
+
+  if each(true, false) { works.roads[lane.0] = lane.1 } else { works.places["Newton"] = "j0" }
+  expect map_checks.require_good_works(works, village.map()) fails error.Error {
+    code: "map_too_large",
+    ..,
+  }
+}
