@@ -67,6 +67,7 @@ fn decide(
     fail error.forbidden("That sign isn't on your township's roads.", code: "other_township")
   }
 
+  if verdict is :approved { state.require_current_works(order_id) }
   official = tx.members.get(tx.user_id) else panic("accounts are never removed")
   item.decide(seen, Decision { verdict, township, official: official.name, at: tx.now })
   if verdict is :approved { state.require_no_problems(order_id) }

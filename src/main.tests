@@ -5,7 +5,7 @@ import server/request_search
 import server/scenarios
 import server/two_worlds
 import ./county { first_turn, second_turn }
-import ./road_map { Arrow }
+import ./road_map { Arrow, Direction }
 import ./shop { People, with_server }
 import ./state { Official }
 import ./works { Works }
@@ -30,13 +30,13 @@ fn set_up(name: Str) -> Customer {
   _ = clerk.post("{draft.path}/items", json.object().put("make", first_turn).finish())
   _ = clerk.put(draft.items[0], json.encode(county.sign("de>e", "Millbrook", :left, 1.25)))
   _ = people.oak.post("{draft.items[0]}/rejection", `{"revision":2,"reason":"Say 1."}`)
-  with_lane = Works {
-    roads: Map.of_pairs([county.road("b", "lane", :s, 1)]),
-    places: Map.of_pairs([("Newton", "lane")]),
-    close: Set.of(["bs"]),
+  star = Works {
+    roads: Map.of(Direction.all, way => county.road("hub", "to {way.name}", way, 1)),
+    places: Map.of_pairs([("Newton", "hub"), ("Norton", "to n")]),
+    close: Set.of(["bs", "ch"]),
   }
 
-  expect people.plan(draft, with_lane).status() == 200
+  expect people.plan(draft, star).status() == 200
   _ = people.place_order(Arrow.all.map(arrow => county.sign("ce>e", "Fenwick", arrow, 2)))
   _ = people.approved_order()
 

@@ -1,14 +1,17 @@
 // An order, and its items. Each item is a sign to make or an old one to remove.
 import error
 import ./names { Name }
+import ./road_map { RoadMap }
 import ./sign { Sign }
 import ./works { Works }
 
-// Works can be as large as a map, so they're frozen, and reading an order doesn't copy them.
+// `site` is what the map had of the works' roads and places when they were last saved. Both can be
+// as large as a map, so they're frozen, and reading an order doesn't copy them.
 pub data Order {
   title: Name,
   released_at: Moment? = none,
   works: Frozen<Works> = Frozen.of(Works {}),
+  site: Frozen<RoadMap> = Frozen.of(RoadMap { roads: Map(), places: Map() }),
 }
 
 pub fn Order.shown_works(self) -> Works? {

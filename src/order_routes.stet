@@ -70,6 +70,7 @@ data OrderReport is Json { report: format.Flat<Report>, warnings: List<Warning> 
 fn list_problems(_: Appointed, request: Request, order_id: Str, query: Skip) -> OrderReport {
   database.read(request, state => {
     state.require_open(order_id)
+    state.require_current_works(order_id)
     (before, after) = (state.layout(), state.layout_after(order_id))
     OrderReport {
       report: format.Flat(Report(after, after.problems_since(before), query.skip)),

@@ -196,8 +196,27 @@ pub fn State.open_item(self, order_id: Str, item_id: Str) -> Item {
 
 pub fn State.save_works(edit self, order_id: Str, works: Works) {
   @require_open(order_id)
-  map_checks.require_good_works(works, @road_map())
-  _ = @orders.update(order_id, order => order.works = Frozen.of(works))
+  map = @road_map()
+  map_checks.require_good_works(works, map)
+  _ = @orders.update(order_id, order => {
+    order.works = Frozen.of(works)
+    order.site = Frozen.of(works.site_on(map))
+  })
+}
+
+pub fn State.require_current_works(self, order_id: Str) {
+  Order { works, site, .. } = error.found(@orders.get(order_id))
+  if works.is_empty() { return }
+  map = @road_map()
+  if works.site_on(map) != site.value { fail outdated() }
+  map_checks.require_good_works(works.value, map) catch _ { fail outdated() }
+}
+
+fn outdated() -> error.Error {
+  error.conflict(
+    "The map has changed under the order's works. Look at them, and save them again.",
+    code: "works_outdated",
+  )
 }
 
 // The order has lost a sign that it was to make here, so the township has to look again at any that
@@ -274,6 +293,7 @@ pub fn State.status_of(self, item: Item) -> Status {
 
 pub fn State.release(edit self, order_id: Str, now: Moment) {
   @require_open(order_id)
+  @require_current_works(order_id)
   items = @items.all().under(order_id).values()
   if items.is_empty() {
     fail error.conflict("The order has no items.", code: "empty_order")

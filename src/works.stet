@@ -25,3 +25,11 @@ pub fn Works.done_on(self, take map: RoadMap) -> RoadMap {
   for place, junction in @places { map.places[place] = junction }
   map
 }
+
+// Returns the roads and places of `map` that the works name.
+pub fn Works.site_on(self, map: RoadMap) -> RoadMap {
+  RoadMap {
+    roads: map.roads.filter((name, _) => @names_road(name)),
+    places: map.places.filter((place, _) => @places.has(place)),
+  }
+}

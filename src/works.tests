@@ -83,3 +83,66 @@ test "the limits on a map are those of the planned map" {
     ..,
   }
 }
+
+// Returns the error of the order's check, or "" if it has none.
+fn check_error(people: People, placed: Placed) -> Text {
+  reply = people.clerk.get("{placed.path}/problems")
+  if reply.status() == 200 { return "" }
+  expect reply.status() == 409
+  reply.text_at("error")
+}
+
+test "works are outdated while a road or a place that they name differs" with scenarios {
+  var changed = village.map()
+  match each(0..6) {
+    0 => changed.roads["Main 3"] = road_of("Oak", "store e", "lake w", 1)
+    1 => changed.roads["Main 1"] = road_of("Elm", "church w", "farm e", 1)
+    2 => { _ = changed.roads.swap_remove("Main 1") }
+    3 => changed.roads[lane.0] = lane.1
+    4 => changed.places["Millbrook"] = "church"
+    else => changed.places["Newton"] = "farm"
+  }
+
+  with_village(people => {
+    placed = people.place_order([village.at_store])
+    works = Works {
+      ..works_of(["Main 3"], [lane, ("Main 1", road_of("Elm", "farm e", "church w", 1.5))]),
+      places: Map.of_pairs([("Millbrook", "mill"), ("Newton", "homes")]),
+    }
+
+    expect people.plan(placed, works).status() == 200
+    item = placed.items[0]
+    revision = people.clerk.get(placed.path).int_at("items.0.revision")
+    expect people.supply(changed).status() == 204
+    expect check_error(people, placed) == "works_outdated"
+    for refused in [shop.approve(people.elm, item, revision), people.release(placed)] {
+      expect refused.status() == 409 and refused.text_at("error") == "works_outdated"
+    }
+
+    rejection = json.object().put("revision", revision).put("reason", "Not now.").finish()
+    expect people.elm.post("{item}/rejection", rejection).status() == 200
+
+    if each(true, false) {
+      expect people.supply(village.map()).status() == 204
+    } else {
+      expect people.plan(placed, works).status() == 200
+    }
+
+    expect check_error(people, placed) == ""
+    expect people.statuses(placed) == "rejected"
+  })
+}
+
+test "works are outdated while they would be refused" with scenarios {
+  with_signed_village((people, _) => {
+    placed = people.place_order([])
+    expect people.plan(placed, works_of([], [lane])).status() == 200
+    track = ("Track", road_of("Elm", "church s", "pond n", 1))
+    expect people.supply(village.redrawn([], [track])).status() == 204
+    expect check_error(people, placed) == "works_outdated"
+
+    refused = people.plan(placed, works_of([], [lane]))
+    expect refused.status() == 400 and refused.text_at("error") == "bad_map"
+    expect people.plan(placed, Works {}).status() == 200 and check_error(people, placed) == ""
+  })
+}
