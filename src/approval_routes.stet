@@ -63,7 +63,7 @@ fn decide(
 
   township = access.require_official(state, tx)
   var item = state.open_item(order_id, item_id)
-  if state.township_at(item.sign.position) != township {
+  if state.township_of(order_id, item) != township {
     fail error.forbidden("That sign isn't on your township's roads.", code: "other_township")
   }
 
@@ -72,5 +72,5 @@ fn decide(
   item.decide(seen, Decision { verdict, township, official: official.name, at: tx.now })
   if verdict is :approved { state.require_no_problems(order_id) }
   state.items.put((order_id, item_id), item)
-  http.json_of(200, ItemView(state, item_id, item))
+  http.json_of(200, ItemView(state, order_id, item_id, item))
 }

@@ -1,6 +1,7 @@
 // The tests behind `State.rules`. Each compares the state before a change with the state after it.
 // Those about orders read the rows themselves, so that a slip in a route's helper isn't repeated.
 import server/saved_state { Tx }
+import ./names { Name }
 import ./order { Item }
 import ./road_map { Direction, Position }
 import ./sign { Sign }
@@ -32,19 +33,31 @@ fn has_same_layout(before: State, after: State) -> Bool {
     and after.signs.all_changes(before.signs, (_, _, _) => false)
 }
 
-// Taking a decision away is deciding too, unless it goes because the sign has changed or moved, or
-// a removal has lost a replacement.
+// Taking a decision away is deciding too, unless it goes because the sign has changed or moved, the
+// order's works have changed, or a removal has lost a replacement.
 pub fn township_decides(before: State, after: State, tx: Tx) -> Bool {
   after.items.all_changes(before.items, ((order_id, _), was, now) => {
     item = now else return true
     if item.decision == was?.decision { return true }
     if item.decision is none and item.sign != was?.sign { return true }
-    if item.decision is none and is_moved(before, after, item.sign.position) { return true }
+    if item.decision is none and is_moved(before, after, order_id, item) { return true }
+    if item.decision is none and changes_works(before, after, order_id) { return true }
     if item.decision is none and loses_replacement(before, after, order_id, item) { return true }
     before.roles.get(tx.user_id) is some(:official(official))
-      and before.roads.get(item.sign.position.road)?.township == official.township
+      and township_of(before, order_id, item) == official.township
       and (item.decision is none or item.decision?.township == official.township)
   })
+}
+
+// A new sign's road is the one in its order's works, if they name it.
+fn township_of(state: State, order_id: Str, item: Item) -> Name? {
+  name = item.sign.position.road
+  if item.removes is none and state.orders.get(order_id) is some(order) {
+    if order.works.roads.get(name) is some(road) { return road.township }
+    if order.works.close.has(name) { return none }
+  }
+
+  state.roads.get(name)?.township
 }
 
 pub fn change_cancels_approval(before: State, after: State) -> Bool {
@@ -65,32 +78,60 @@ pub fn move_cancels_approval(before: State, after: State) -> Bool {
     order.released_at is not none
       or before.items.all().under(order_id).to_list().all(((key, earlier)) => {
         item = after.items.get(key) else return true
-        not is_moved(before, after, earlier.sign.position)
+        not is_moved(before, after, order_id, earlier)
           or (item.revision > earlier.revision and item.decision is none)
       })
   })
 }
 
-fn is_moved(before: State, after: State, position: Position) -> Bool {
-  after.side_of(position) != before.side_of(position)
+fn is_moved(before: State, after: State, order_id: Str, item: Item) -> Bool {
+  side_of(after, order_id, item) != side_of(before, order_id, item)
 }
 
-// Rule 9 of NOTES.md, for the standing signs, and for the items when the roads change.
-pub fn signs_stay_put(before: State, after: State) -> Bool {
-  standing_stay = after.signs.all_changes(before.signs, (_, was, now) => {
+fn side_of(state: State, order_id: Str, item: Item) -> Direction? {
+  if item.removes is none and state.orders.get(order_id) is some(order) {
+    return state.side_of(item.sign.position, order.works.value)
+  }
+
+  state.side_of(item.sign.position)
+}
+
+pub fn changed_works_cancel_approvals(before: State, after: State) -> Bool {
+  after.orders.all_changes(before.orders, (order_id, _, _) => {
+    not changes_works(before, after, order_id)
+      or before.items.all().under(order_id).to_list().all(((key, earlier)) => {
+        item = after.items.get(key) else return true
+        item.revision > earlier.revision and item.decision is none
+      })
+  })
+}
+
+fn changes_works(before: State, after: State, order_id: Str) -> Bool {
+  before.orders.get(order_id) is some(earlier)
+    and after.orders.get(order_id) is some(order)
+    and order.works != earlier.works
+}
+
+// Rule 9 of NOTES.md, for the standing signs.
+pub fn standing_signs_stay_put(before: State, after: State) -> Bool {
+  after.signs.all_changes(before.signs, (_, was, now) => {
     was is none or now is none or is_same_standing(before, after, was, now)
   })
+}
 
-  if after.roads.all_changes(before.roads, (_, _, _) => false) { return standing_stay }
-  standing_stay and after.items.all_changes(before.items, (_, was, now) => {
+// The same for the items, in a change to the roads or to their order's works.
+pub fn items_stay_put(before: State, after: State) -> Bool {
+  has_same_roads = after.roads.all_changes(before.roads, (_, _, _) => false)
+  after.items.all_changes(before.items, ((order_id, _), was, now) => {
     (some(earlier), some(item)) = (was, now) else return true
     item.sign == earlier.sign
       or is_carried(
         earlier.sign,
-        before.side_of(earlier.sign.position),
+        side_of(before, order_id, earlier),
         item.sign,
-        after.side_of(item.sign.position),
+        side_of(after, order_id, item),
       )
+      or (has_same_roads and not changes_works(before, after, order_id))
   })
 }
 
@@ -168,7 +209,7 @@ pub fn release_is_approved(before: State, after: State) -> Bool {
     now?.released_at is none or after.items.all().under(order_id).values().all(item => {
       item.decision is some(decision)
         and decision.verdict is :approved
-        and after.roads.get(item.sign.position.road)?.township == decision.township
+        and township_of(before, order_id, item) == decision.township
     })
   })
 }

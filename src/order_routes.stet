@@ -151,10 +151,10 @@ fn insert_item(edit state: State, edit tx: Tx, order_id: Str, new: NewItem) -> I
     :remove(sign_id) => removal(state, order_id, sign_id)
   }
 
-  state.require_on_map(item.sign.position)
+  state.require_on_map(item.sign.position, state.works_under(order_id, item).value)
   item_id = tx.new_id()
   state.items.insert((order_id, item_id), item)
-  ItemView(state, item_id, item)
+  ItemView(state, order_id, item_id, item)
 }
 
 fn removal(state: State, order_id: Str, sign_id: Str) -> Item {
@@ -181,12 +181,12 @@ fn correct_item(
       fail error.conflict("A sign that's to be removed can't be corrected.", code: "is_removal")
     }
 
-    state.require_on_map(sign.position)
+    state.require_on_map(sign.position, state.works_under(order_id, item).value)
     was_at = item.sign.position
     item.correct(sign)
     state.items.put((order_id, item_id), item)
     if sign.position != was_at { state.revise_removals_at(order_id, was_at) }
-    http.json_of(200, ItemView(state, item_id, item))
+    http.json_of(200, ItemView(state, order_id, item_id, item))
   })
 }
 

@@ -29,14 +29,14 @@ pub data ItemView {
 
 pub ItemView is Json
 
-pub fn ItemView.new(state: State, id: Str, item: Item) -> ItemView {
+pub fn ItemView.new(state: State, order_id: Str, id: Str, item: Item) -> ItemView {
   ItemView {
     id,
     revision: item.revision,
     sign: item.sign,
     removes: item.removes,
-    township: state.township_at(item.sign.position),
-    status: state.status_of(item),
+    township: state.township_of(order_id, item),
+    status: state.status_of(order_id, item),
     decision: item.decision.map(decision => DecisionView(decision)),
   }
 }
@@ -61,7 +61,7 @@ pub OrderView is Json
 pub fn OrderView.new(state: State, id: Str, order: Order) -> OrderView {
   Order { title, released_at, .. } = order
   items = state.items_of(id).map(((item_id, item)) => {
-    view = ItemView(state, item_id, item)
+    view = ItemView(state, id, item_id, item)
     if released_at is none { view } else { view.as_released() }
   })
 

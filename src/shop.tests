@@ -91,6 +91,18 @@ pub fn People.plan(self, placed: Placed, works: Works) -> Reply {
   @clerk.put("{placed.path}/works", json.encode(works))
 }
 
+// Adds an item that makes this sign, and returns its path.
+pub fn People.add_sign(self, placed: Placed, new: Sign) -> Text {
+  reply = @clerk.post("{placed.path}/items", json.object().put("make", new).finish())
+  "{placed.path}/items/{reply.text_at("id")}"
+}
+
+// Adds an item that removes this sign, and returns its path.
+pub fn People.add_removal(self, placed: Placed, sign_id: Str) -> Text {
+  reply = @clerk.post("{placed.path}/items", json.object().put("remove", sign_id).finish())
+  "{placed.path}/items/{reply.text_at("id")}"
+}
+
 // Lists an order's problems, as in "stranded at f, no_road at c".
 pub fn People.faults(self, placed: Placed) -> Text {
   found = json.decode<Report>(@clerk.get("{placed.path}/problems").body)

@@ -11,7 +11,7 @@ import ./names { Name }
 import ./order { Item, Order, Status }
 import ./road_map { Direction, Position, Road, RoadEnd, RoadMap }
 import ./sign { Sign }
-import ./works { Works }
+import ./works { Works, no_works }
 
 // The administrator's role in server/members. It lets them appoint people, and nothing else.
 pub const admin_role = 1
@@ -74,15 +74,22 @@ fn State.carry_signs(edit self, before: State) {
 }
 
 // Returns where a sign stands now, if the last map had it at `position`, on this side of its
-// junction. It stays on its road while that's at the junction, and if no other takes its place.
-pub fn State.carried(self, position: Position, side: Direction?) -> Position {
-  if @side_of(position) is not none { return position }
+// junction. It stays on its road while that's at the junction, or if no other takes its place.
+pub fn State.carried(
+  self,
+  position: Position,
+  side: Direction?,
+  works: Works = no_works,
+) -> Position {
+  if @side_of(position, works) is not none { return position }
   end = RoadEnd { junction: position.junction, leaves: side else return position }
-  Position { ..position, road: @road_at(end) else position.road }
+  Position { ..position, road: @road_at(end, works) else position.road }
 }
 
-fn State.road_at(self, end: RoadEnd) -> Name? {
-  @roads.all_with_key(it => it.end, (end.junction, end.leaves.name)).keys().first()
+fn State.road_at(self, end: RoadEnd, works: Works) -> Name? {
+  names = @roads.all_with_key(it => it.end, (end.junction, end.leaves.name)).keys()
+  if names.first_where(name => not works.names_road(name)) is some(name) { return name }
+  works.road_at(end)
 }
 
 // A sign that's now on another side of its junction, or on another road, isn't where its township
@@ -111,37 +118,52 @@ fn State.revise_moved_items(edit self, before: State) {
 
     if @orders.get(key.0)?.released_at is not none { continue }
     var item = @items.get(key) else panic("the key is from this table")
-    side = before.side_of(item.sign.position)
-    if @side_of(item.sign.position) == side { continue }
-    item.sign.position = @carried(item.sign.position, side)
+    works = @works_under(key.0, item)
+    side = before.side_of(item.sign.position, works.value)
+    if @side_of(item.sign.position, works.value) == side { continue }
+    item.sign.position = @carried(item.sign.position, side, works.value)
     item.revise()
     @items.put(key, item)
   }
 }
 
-// Returns the township that's responsible for this position, or none if it isn't on the map.
-pub fn State.township_at(self, position: Position) -> Name? {
-  road = try @roads.get(position.road)
+// Returns the works that an item stands on. A new sign is on its order's planned map, and a removal
+// is on the current one.
+pub fn State.works_under(self, order_id: Str, item: Item) -> Frozen<Works> {
+  if item.removes is none and @orders.get(order_id) is some(order) { return order.works }
+  Frozen.of(Works {})
+}
+
+// Returns the road that has this name once `works` are done. That needs no whole planned map, and
+// has an answer even if they're outdated.
+pub fn State.road(self, name: Name, works: Works) -> Road? {
+  if works.names_road(name) { works.roads.get(name) } else { @roads.get(name) }
+}
+
+// Returns the township that decides on this item, or none if it isn't on its map.
+pub fn State.township_of(self, order_id: Str, item: Item) -> Name? {
+  position = item.sign.position
+  road = try @road(position.road, @works_under(order_id, item).value)
   is_at_end = position.junction == road.from.junction or position.junction == road.to.junction
   if is_at_end { road.township } else { none }
 }
 
 // Returns the side of its junction that this position is on, or none if it isn't on the map.
-pub fn State.side_of(self, position: Position) -> Direction? {
+pub fn State.side_of(self, position: Position, works: Works = no_works) -> Direction? {
   claim every map: RoadMap {
-    if map.roads.get(position.road) == @roads.row(position.road) {
+    if map.roads.get(position.road) == @road(position.road, works) {
       result == driving.end_ahead(map, position)?.leaves
     }
   }
 
-  road = try @roads.get(position.road)
+  road = try @road(position.road, works)
   if position.junction == road.to.junction { return road.to.leaves }
   if position.junction == road.from.junction { road.from.leaves } else { none }
 }
 
-pub fn State.require_on_map(self, position: Position) {
+pub fn State.require_on_map(self, position: Position, works: Works = no_works) {
   error.check(
-    @township_at(position) is not none,
+    @side_of(position, works) is not none,
     "The map has no such road at that junction.",
     code: "off_map",
   )
@@ -198,10 +220,26 @@ pub fn State.save_works(edit self, order_id: Str, works: Works) {
   @require_open(order_id)
   map = @road_map()
   map_checks.require_good_works(works, map)
+  earlier = error.found(@orders.get(order_id)).works
+  if works != earlier.value { @revise_for_works(order_id, earlier.value, works) }
   _ = @orders.update(order_id, order => {
     order.works = Frozen.of(works)
     order.site = Frozen.of(works.site_on(map))
   })
+}
+
+// The townships decided on the items along with the earlier works.
+fn State.revise_for_works(edit self, order_id: Str, earlier: Works, works: Works) {
+  for key in @items.all().under(order_id).keys() {
+    var item = @items.get(key) else panic("the key is from this table")
+    if item.removes is none {
+      item.sign.position =
+        @carried(item.sign.position, @side_of(item.sign.position, earlier), works)
+    }
+
+    item.revise()
+    @items.put(key, item)
+  }
 }
 
 pub fn State.require_current_works(self, order_id: Str) {
@@ -283,8 +321,8 @@ fn require_no_new_problems(before: Layout, after: Layout) {
 }
 
 // A decision counts only while the road belongs to the township that made it.
-pub fn State.status_of(self, item: Item) -> Status {
-  township = @township_at(item.sign.position) else return :obsolete
+pub fn State.status_of(self, order_id: Str, item: Item) -> Status {
+  township = @township_of(order_id, item) else return :obsolete
   if item.removes is some(sign_id) and not @signs.has(sign_id) { return :obsolete }
   decision = item.decision else return :pending
   if decision.township != township { return :pending }
@@ -299,7 +337,7 @@ pub fn State.release(edit self, order_id: Str, now: Moment) {
     fail error.conflict("The order has no items.", code: "empty_order")
   }
 
-  if not items.all(item => @status_of(item) is :approved) {
+  if not items.all(item => @status_of(order_id, item) is :approved) {
     fail error.conflict("Every item has to be approved first.", code: "not_approved")
   }
 
@@ -353,6 +391,12 @@ pub State is saved_state.Stored {
     )
     proved require move_cancels
 
+    works_cancel = tx.keeps_rule(
+      "changed works give each item a new revision and no approval",
+      invariants.changed_works_cancel_approvals(before, after),
+    )
+    proved require works_cancel
+
     loss_cancels = tx.keeps_rule(
       "a removal that loses a replacement has a new revision and no approval",
       invariants.lost_replacement_cancels_approval(before, after),
@@ -381,7 +425,11 @@ pub State is saved_state.Stored {
       invariants.released_signs_lead_there(before, after),
     )
 
-    stay_put = tx.keeps_rule("a carried sign stays put", invariants.signs_stay_put(before, after))
+    stay_put = tx.keeps_rule(
+      "a carried sign stays put",
+      invariants.standing_signs_stay_put(before, after)
+        and invariants.items_stay_put(before, after),
+    )
     proved require stay_put
 
     // Running this would follow every sign once more, while other writers wait. So it's proved

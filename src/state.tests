@@ -359,3 +359,63 @@ test "a released sign may be carried, but not changed or passed off as a recorde
     state.signs.put("i", standing)
   }) == rule
 }
+
+// Works that make the road de this township's, and this long.
+fn resurvey(township: Name, miles: Distance) -> Works {
+  Works { roads: Map.of_pairs([("de", Road { ..county.road("d", "e", :e, miles).1, township })]) }
+}
+
+// Saves the order's works, and changes no item.
+fn set_works(edit state: State, works: Works) {
+  site = works.site_on(state.road_map())
+  expect state.orders.update("o", placed => {
+    placed = Order { ..placed, works: Frozen.of(works), site: Frozen.of(site) }
+  })
+}
+
+test "changed works give each item a new revision and no approval" {
+  before = if each(true, false) { with_approved_order() } else { with_order() }
+  works = resurvey("Oak", 3.1)
+  expect broken_rule(before, "cleo", state => set_works(edit state, works))
+    == "changed works give each item a new revision and no approval"
+  expect broken_rule(before, "oscar", state => {
+    set_works(edit state, works)
+    edit_item(edit state, item => item.revise())
+  }) == "only a clerk edits orders"
+}
+
+test "works erase a decision only if they change, and only in their own order" {
+  var before = with_replacement()
+  before.orders.put("p", Order { title: "Other" })
+  before.items.put(("p", "r"), before.items.get(("o", "r")) else panic("it's in the order"))
+  refused = "only a road's township decides on its signs"
+  (works, revised, rule): (Works, List<Text>, Text?) = each(
+    (resurvey("Oak", 3.1), ["o"], none),
+    (resurvey("Oak", 3.1), ["o", "p"], refused),
+    (Works {}, ["o"], refused),
+  )
+
+  expect broken_rule(before, "cleo", state => {
+    set_works(edit state, works)
+    for key in state.items.all().keys().filter(key => revised.has(key.0)) {
+      expect state.items.update(key, item => item.revise())
+    }
+  }) == rule
+}
+
+test "works settle which township decides on a new sign, but not on a removal" {
+  var before = with_order()
+  set_works(edit before, resurvey("Elm", 3))
+  is_removal = each(true, false)
+  if is_removal { edit_item(edit before, item => item.removes = "worn") }
+  (user, township): (Text, Name) = each(("oscar", "Oak"), ("ellen", "Elm"))
+  expect (broken_rule(before, user, state => approve_for(edit state, township)) is none)
+    == (is_removal == (township == "Oak"))
+}
+
+test "works carry a sign no farther than a map would" {
+  expect broken_rule(with_order(), "cleo", state => {
+    set_works(edit state, resurvey("Oak", 3.1))
+    edit_item(edit state, item => item.correct(county.sign("ce>e", "Millbrook", :left, 1)))
+  }) == "a carried sign stays put"
+}

@@ -53,6 +53,10 @@ pub const high: (Name, Road) = ("High", road_of("Elm", "church e", "store w", 3)
 // A new road from the church.
 pub const lane: (Name, Road) = ("Lane", road_of("Elm", "church s", "homes n", 1))
 
+// Mill, when it leaves the store to the northeast, and the sign that it then needs.
+pub const bent_mill: (Name, Road) = ("Mill", road_of("Oak", "store ne", "mill s", 2))
+pub const bear_left: Sign = county.sign("Main 2>store", "Millbrook", :bear_left, 2)
+
 // These two lead from the farm to Millbrook.
 pub const at_church: Sign = county.sign("Main 1>church", "Millbrook", :ahead, 5)
 pub const at_store: Sign = county.sign("Main 2>store", "Millbrook", :left, 2)

@@ -1,7 +1,7 @@
 // The changes that an order makes to the map.
 import json { Json }
 import ./names { Name }
-import ./road_map { Road, RoadMap }
+import ./road_map { Road, RoadEnd, RoadMap }
 
 // Each road and place is added, or replaces the one that has exactly its name.
 pub data Works {
@@ -12,11 +12,21 @@ pub data Works {
 
 pub Works is Json
 
+pub const no_works = Works {}
+
 pub fn Works.is_empty(self) -> Bool {
   @roads.is_empty() and @places.is_empty() and @close.is_empty()
 }
 
 pub fn Works.names_road(self, name: Name) -> Bool { @roads.has(name) or @close.has(name) }
+
+pub fn Works.road_at(self, end: RoadEnd) -> Name? {
+  for name, road in @roads {
+    if road.from == end or road.to == end { return name }
+  }
+
+  none
+}
 
 // Returns `map` with the works done. Their own roads come last, so a clash is blamed on them.
 pub fn Works.done_on(self, take map: RoadMap) -> RoadMap {
