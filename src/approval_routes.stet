@@ -70,7 +70,7 @@ fn decide(
   if verdict is :approved { state.require_current_works(order_id) }
   official = tx.members.get(tx.user_id) else panic("accounts are never removed")
   item.decide(seen, Decision { verdict, township, official: official.name, at: tx.now })
-  if verdict is :approved { state.require_no_problems(order_id) }
+  if verdict is :approved { state.dry_run(order_id).require_no_new_problems(state) }
   state.items.put((order_id, item_id), item)
   http.json_of(200, ItemView(state, order_id, item_id, item))
 }

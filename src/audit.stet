@@ -30,6 +30,10 @@ pub data Finding { fault: Fault, at: Position, actual_miles: Miles? = none }
 
 pub data Problem { sign_id: Text, place: Name, finding: Finding }
 
+fn Problem.found_at(self, at: Position) -> Problem {
+  Problem { ..self, finding: Finding { ..@finding, at } }
+}
+
 // Roads with signs on them, as they are or as they would be after a change.
 pub type Layout {
   pub readonly map: ProofOnly<RoadMap>,
@@ -134,10 +138,18 @@ pub fn Layout.problems(self) -> List<Problem> {
 }
 
 // Returns the problems that a change from `before` has caused. One that's exactly as it was is left
-// out, so that an old mistake somewhere else doesn't hold up an order.
-pub fn Layout.problems_since(self, before: Layout) -> List<Problem> {
+// out, so that an old mistake somewhere else doesn't hold up an order. `carry` gives the name that
+// a position in `before` has now.
+pub fn Layout.problems_since(
+  self,
+  before: Layout,
+  carry: pure fn(Position) -> Position,
+) -> List<Problem> {
   claim every problem: Problem {
-    result.has(problem) == (@problems().has(problem) and not before.problems().has(problem))
+    result.has(problem)
+      == (@problems().has(problem) and not any known in before.problems() {
+        known.found_at(carry(known.finding.at)) == problem
+      })
   }
 
   claim if result.is_empty() { @world().is_no_worse_than(before.world()) }
@@ -146,7 +158,7 @@ pub fn Layout.problems_since(self, before: Layout) -> List<Problem> {
   problems = @problems()
   if problems.is_empty() { return problems }
 
-  earlier = before.problems()
+  earlier = before.problems().map(problem => problem.found_at(carry(problem.finding.at)))
   proof old_problems_are_no_worse(self, before, problems, earlier)
   known = Set.of(earlier)
   problems.filter(problem => not known.has(problem))

@@ -33,19 +33,19 @@ pub spec fn World.has_only_good_signs(self) -> Bool {
 }
 
 // Every new sign is good. An old one that was good still is, and one that led to its place still
-// does.
+// does, even if it has been carried to another road.
 pub spec fn World.is_no_worse_than(self, before: World) -> Bool {
   every id, sign in @signs {
-    every line in sign.lines {
-      (before.signs.has(id) or @is_good(sign.position, line))
-        and (before.signs.get(id) != sign or @serves_as_well_as(before, sign.position, line))
-    }
+    every line in sign.lines { @line_is_no_worse(before, id, sign, line) }
   }
 }
 
-pub spec fn World.serves_as_well_as(self, before: World, from: Position, line: Line) -> Bool {
-  (@is_good(from, line) or not before.is_good(from, line))
-    and (@leads_there(from, line.place) or not before.leads_there(from, line.place))
+pub spec fn World.line_is_no_worse(self, before: World, id: Text, sign: Sign, line: Line) -> Bool {
+  earlier = before.signs.get(id) else return @is_good(sign.position, line)
+  earlier.lines != sign.lines
+    or ((@is_good(sign.position, line) or not before.is_good(earlier.position, line))
+      and (@leads_there(sign.position, line.place)
+        or not before.leads_there(earlier.position, line.place)))
 }
 
 // `route` has the driver's position before each junction, from the first sign to the place.

@@ -71,11 +71,13 @@ pub fn change_cancels_approval(before: State, after: State) -> Bool {
   })
 }
 
-// A position is only two names, so a new map can move a sign without changing its item.
+// A position is only two names, so a new map can move a sign without changing its item. An order
+// that's being released takes its removals down before its own works move them.
 pub fn move_cancels_approval(before: State, after: State) -> Bool {
   if after.roads.all_changes(before.roads, (_, _, _) => false) { return true }
   before.orders.all().to_list().all(((order_id, order)) => {
     order.released_at is not none
+      or after.orders.get(order_id)?.released_at is not none
       or before.items.all().under(order_id).to_list().all(((key, earlier)) => {
         item = after.items.get(key) else return true
         not is_moved(before, after, order_id, earlier)
@@ -253,8 +255,10 @@ pub fn removal_is_ordered(before: State, after: State) -> Bool {
 }
 
 pub fn release_removes_only_listed(before: State, after: State) -> Bool {
-  not is_release(before, after) or after.signs.all_changes(before.signs, (sign_id, was, _) => {
-    was is none or releases_removal_of(before, after, sign_id)
+  not is_release(before, after) or after.signs.all_changes(before.signs, (sign_id, was, now) => {
+    was is none
+      or is_same_standing(before, after, was, now)
+      or releases_removal_of(before, after, sign_id)
   })
 }
 
@@ -264,7 +268,7 @@ pub fn release_adds_no_problem(before: State, after: State) -> Bool {
     after.layout().world().is_no_worse_than(before.layout().world())
   }
 
-  not is_release(before, after) or after.layout().problems_since(before.layout()).is_empty()
+  not is_release(before, after) or not after.has_new_problems(before)
 }
 
 fn is_release(before: State, after: State) -> Bool {

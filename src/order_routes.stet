@@ -71,9 +71,11 @@ fn list_problems(_: Appointed, request: Request, order_id: Str, query: Skip) -> 
   database.read(request, state => {
     state.require_open(order_id)
     state.require_current_works(order_id)
-    (before, after) = (state.layout(), state.layout_after(order_id))
+    planned = state.dry_run(order_id)
+    (before, after) = (state.layout(), planned.layout())
+    problems = after.problems_since(before, at => planned.carried_from(state, at))
     OrderReport {
-      report: format.Flat(Report(after, after.problems_since(before), query.skip)),
+      report: format.Flat(Report(after, problems, query.skip)),
       warnings: warnings.for_order(before, after),
     }
   })

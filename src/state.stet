@@ -55,32 +55,37 @@ pub fn State.road_map(self) -> RoadMap {
 
 pub fn State.replace_map(edit self, map: RoadMap) {
   before = copy self
+  @redraw(map)
+  @revise_moved_items(before)
+}
+
+// Replaces the map and carries the standing signs, but leaves the orders as they are.
+fn State.redraw(edit self, map: RoadMap) {
+  before = copy self
   _ = @roads.remove_range(:all)
   _ = @places.remove_range(:all)
   for name, road in map.roads { @roads.put(name, road) }
   for place, junction in map.places { @places.put(place, junction) }
   @carry_signs(before)
-  @revise_moved_items(before)
 }
 
 fn State.carry_signs(edit self, before: State) {
   for id in @signs.all().keys() {
     var standing = @signs.get(id) else panic("the key is from this table")
-    position = @carried(standing.sign.position, before.side_of(standing.sign.position))
+    position = @carried_from(before, standing.sign.position)
     if position == standing.sign.position { continue }
     standing.sign.position = position
     @signs.put(id, standing)
   }
 }
 
+pub fn State.carried_from(self, before: State, position: Position) -> Position {
+  @carried(position, before.side_of(position))
+}
+
 // Returns where a sign stands now, if the last map had it at `position`, on this side of its
 // junction. It stays on its road while that's at the junction, or if no other takes its place.
-pub fn State.carried(
-  self,
-  position: Position,
-  side: Direction?,
-  works: Works = no_works,
-) -> Position {
+fn State.carried(self, position: Position, side: Direction?, works: Works = no_works) -> Position {
   if @side_of(position, works) is not none { return position }
   end = RoadEnd { junction: position.junction, leaves: side else return position }
   Position { ..position, road: @road_at(end, works) else position.road }
@@ -291,8 +296,13 @@ pub fn State.revise_removals_at(edit self, order_id: Str, position: Position) {
   }
 }
 
-// Takes down the order's old signs, and puts up its new ones, each under its item's id.
+// Does the order's works, takes down its old signs, and puts up its new ones, each under its item's
+// id. Those are already on the planned map, so they go up after the others are carried.
 fn State.carry_out(edit self, order_id: Str) {
+  if @orders.get(order_id) is some(order) and not order.works.is_empty() {
+    @redraw(order.works.done_on(@road_map()))
+  }
+
   for (item_id, item) in @items_of(order_id) {
     match item.removes {
       some(sign_id) => @signs.remove(sign_id)
@@ -301,21 +311,22 @@ fn State.carry_out(edit self, order_id: Str) {
   }
 }
 
-// The roads as they'd be if this order were released now, and no other.
-pub fn State.layout_after(self, order_id: Str) -> Layout {
+// The map and the signs as they'd be if this order were released now, and no other. Its works
+// mustn't be outdated.
+pub fn State.dry_run(self, order_id: Str) -> State {
   var after = copy self
-
-  // allow(lost-edit): this is a dry run.
   after.carry_out(order_id)
-  after.layout()
+  after
 }
 
-pub fn State.require_no_problems(self, order_id: Str) {
-  require_no_new_problems(@layout(), @layout_after(order_id))
+pub fn State.has_new_problems(self, before: State) -> Bool {
+  claim result or @layout().world().is_no_worse_than(before.layout().world())
+
+  not @layout().problems_since(before.layout(), at => @carried_from(before, at)).is_empty()
 }
 
-fn require_no_new_problems(before: Layout, after: Layout) {
-  if not after.problems_since(before).is_empty() {
+pub fn State.require_no_new_problems(self, before: State) {
+  if @has_new_problems(before) {
     fail error.conflict("The order's problems have to be corrected first.", code: "has_problems")
   }
 }
@@ -341,13 +352,14 @@ pub fn State.release(edit self, order_id: Str, now: Moment) {
     fail error.conflict("Every item has to be approved first.", code: "not_approved")
   }
 
-  before = @layout()
+  before = copy self
   @carry_out(order_id)
   _ = @orders.update(order_id, order => order.released_at = now)
+  if not error.found(@orders.get(order_id)).works.is_empty() { @revise_moved_items(before) }
 
   // The map or the other signs may have changed since the townships approved. A failure undoes the
   // release.
-  require_no_new_problems(before, @layout())
+  @require_no_new_problems(before)
 }
 
 pub State is saved_state.Stored {

@@ -227,32 +227,23 @@ proof fn old_problems_are_no_worse(
   if every problem in now { earlier.has(problem) } {
     prove every id, sign in after.signs {
       every line in sign.lines {
-        (before.signs.has(id) or after.world().is_good(sign.position, line))
-          and (before.signs.get(id) != sign
-            or after.world().serves_as_well_as(before.world(), sign.position, line))
+        after.world().line_is_no_worse(before.world(), id, sign, line)
       }
     } by {
       if now.first_where(problem => problem.sign_id == id and problem.place == line.place)
           is some(problem) {
-        if before.signs.get(id) == sign {
-          old_problem_is_no_worse(after, before, problem, sign, line)
+        if before.signs.get(id) is some(was) and was.lines == sign.lines {
+          old_line_was_bad(before, problem, was, line)
         }
       }
     }
   }
 }
 
-proof fn old_problem_is_no_worse(
-  after: Layout,
-  before: Layout,
-  problem: Problem,
-  sign: Sign,
-  line: Line,
-) {
-  require after.is_real(problem), before.is_real(problem)
-  require after.signs.get(problem.sign_id) == sign, before.signs.get(problem.sign_id) == sign
+proof fn old_line_was_bad(before: Layout, problem: Problem, sign: Sign, line: Line) {
+  require before.is_real(problem), before.signs.get(problem.sign_id) == sign
   require sign.lines.has(line), line.place == problem.place
-  claim after.world().serves_as_well_as(before.world(), sign.position, line)
+  claim not before.world().is_good(sign.position, line)
 
   lines_are_posted(before)
   good_line_is_alone(before, sign.position, line)
@@ -261,5 +252,4 @@ proof fn old_problem_is_no_worse(
   spec there = before.world().lines_at(sign.position, key_of(line.place))
   prove every other in sign.lines { other.place != line.place or there.has(other) }
   prove every other in sign.lines { other.place != line.place or there.size > 1 or other == line }
-  prove not before.world().is_good(sign.position, line)
 }
