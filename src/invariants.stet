@@ -156,7 +156,8 @@ fn is_carried(earlier: Sign, earlier_side: Direction?, sign: Sign, side: Directi
     and side == earlier_side
 }
 
-// A township approves a removal along with the signs that its order makes at that position.
+// A township approves a removal along with the signs that its order makes where its works would
+// leave the old one.
 pub fn lost_replacement_cancels_approval(before: State, after: State) -> Bool {
   after.items.all_changes(before.items, ((order_id, _), was, now) => {
     position = abandoned_position(was, now) else return true
@@ -170,7 +171,7 @@ fn revises_removals_at(before: State, after: State, order_id: Str, position: Pos
         and before.items.row(key) is some(earlier)
         and after.items.row(key) is some(item)
         and earlier.removes is not none
-        and earlier.sign.position == position {
+        and before.left_by_works(order_id, earlier.sign.position) == position {
       item.revision > earlier.revision and item.decision is none
     }
   }
@@ -178,7 +179,7 @@ fn revises_removals_at(before: State, after: State, order_id: Str, position: Pos
   after.items.all().under(order_id).to_list().all(((key, item)) => {
     earlier = before.items.get(key) else return true
     earlier.removes is none
-      or earlier.sign.position != position
+      or before.left_by_works(order_id, earlier.sign.position) != position
       or (item.revision > earlier.revision and item.decision is none)
   })
 }
@@ -187,13 +188,16 @@ fn loses_replacement(before: State, after: State, order_id: Str, item: Item) -> 
   claim every key: (Text, Text) {
     if item.removes is not none
         and key.0 == order_id
-        and abandoned_position(before.items.row(key), after.items.row(key)) == item.sign.position {
+        and abandoned_position(before.items.row(key), after.items.row(key))
+          == before.left_by_works(order_id, item.sign.position) {
       result
     }
   }
 
-  item.removes is not none and before.items.all().under(order_id).keys().any(key => {
-    abandoned_position(before.items.get(key), after.items.get(key)) == item.sign.position
+  if item.removes is none { return false }
+  position = before.left_by_works(order_id, item.sign.position)
+  before.items.all().under(order_id).keys().any(key => {
+    abandoned_position(before.items.get(key), after.items.get(key)) == position
   })
 }
 

@@ -5,7 +5,8 @@ import server/scenarios
 import ./county
 import ./order_views { OrderView }
 import ./shop { People, Placed, approve }
-import ./village { at_church, at_store, with_village }
+import ./village { at_church, at_store, high, lane, with_village, works_of }
+import ./works { Works }
 
 // An order that replaces the sign at the store. It has the new sign, and then the removal.
 fn replacement_order(people: People) -> Placed {
@@ -151,5 +152,50 @@ test "however a drop races with an approval and a release, no removal is release
       409,
       "pending 2",
     ) | (409, 201, "released 1, released 1")
+  })
+}
+
+test "a removal's replacements are where the works would leave the old sign" with scenarios {
+  village.with_signed_village((people, signed) => {
+    troy = people.record(county.sign("Main 2>church", "Troy", :ahead, 40))
+    corrected = county.sign("Main 2>store", "Millbrook", :left, 2.25)
+    placed = people.place_order([corrected], [signed.at_store])
+    works = Works {
+      ..works_of(["Main 2"], [high, lane]),
+      places: Map.of_pairs([("Newton", "homes")]),
+    }
+
+    expect people.plan(placed, works).status() == 200
+    expect people.items(placed) == "High>store pending 2, Main 2>store pending 2"
+    expect people.faults(placed) == ""
+
+    to_newton = people.add_sign(placed, county.sign("Main 1>church", "Newton", :right, 1))
+    for item in placed.items {
+      expect approve(people.elm, item, revision: 2).status() == 200
+    }
+
+    expect approve(people.elm, to_newton).status() == 200
+    expect people.clerk.delete(placed.items[0]).status() == 204
+    expect revisions(people, placed) == "pending 3, approved 1"
+
+    expect people.clerk.delete(placed.items[1]).status() == 204
+    expect people.release(placed).status() == 201
+    expect people.standing() == "Main 1>church, High>store, High>church, Main 1>church"
+    expect people.standing_faults() == [(troy, :unknown_place)]
+  })
+}
+
+test "a new sign that's left behind on the old road's name isn't a replacement" with scenarios {
+  with_village(people => {
+    placed = replacement_order(people)
+    expect people.plan(placed, works_of(["Main 2"], [])).status() == 200
+    expect people.plan(placed, works_of(["Main 2"], [high])).status() == 200
+    expect people.items(placed) == "Main 2>store obsolete 3, Main 2>store pending 3"
+
+    on_high = county.sign("High>store", "Millbrook", :left, 2)
+    expect people.clerk.put(placed.items[0], json.encode(on_high)).status() == 200
+    expect revisions(people, placed) == "pending 4, pending 3"
+    expect people.clerk.put(placed.items[0], json.encode(at_church)).status() == 200
+    expect revisions(people, placed) == "pending 5, pending 4"
   })
 }

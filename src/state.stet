@@ -262,6 +262,15 @@ fn outdated() -> error.Error {
   )
 }
 
+// Returns where the order's works would leave an old sign, which is where its replacements are.
+// Only one of their own roads can take a side that the sign's road has now.
+pub fn State.left_by_works(self, order_id: Str, position: Position) -> Position {
+  works = (@orders.get(order_id) else return position).works
+  if @side_of(position, works.value) is not none { return position }
+  end = RoadEnd { junction: position.junction, leaves: @side_of(position) else return position }
+  Position { ..position, road: works.road_at(end) else position.road }
+}
+
 // The order has lost a sign that it was to make here, so the township has to look again at any that
 // it takes down.
 pub fn State.revise_removals_at(edit self, order_id: Str, position: Position) {
@@ -269,7 +278,7 @@ pub fn State.revise_removals_at(edit self, order_id: Str, position: Position) {
     if (old @items).row(key) is some(earlier)
         and key.0 == order_id
         and earlier.removes is not none
-        and earlier.sign.position == position {
+        and (old self).left_by_works(order_id, earlier.sign.position) == position {
       @items.row(key) is some(later) and later.is_revision_of(earlier)
     } else {
       @items.row(key) == (old @items).row(key)
@@ -282,7 +291,7 @@ pub fn State.revise_removals_at(edit self, order_id: Str, position: Position) {
       if (old @items).row(other) is some(earlier)
           and keys[..done].has(other)
           and earlier.removes is not none
-          and earlier.sign.position == position {
+          and (old self).left_by_works(order_id, earlier.sign.position) == position {
         @items.row(other) is some(later) and later.is_revision_of(earlier)
       } else {
         @items.row(other) == (old @items).row(other)
@@ -290,7 +299,7 @@ pub fn State.revise_removals_at(edit self, order_id: Str, position: Position) {
     }
 
     var item = @items.get(key) else panic("the key is from this table")
-    if item.removes is none or item.sign.position != position { continue }
+    if item.removes is none or @left_by_works(order_id, item.sign.position) != position { continue }
     item.revise()
     @items.put(key, item)
   }

@@ -419,3 +419,25 @@ test "works carry a sign no farther than a map would" {
     edit_item(edit state, item => item.correct(county.sign("ce>e", "Millbrook", :left, 1)))
   }) == "a carried sign stays put"
 }
+
+// Works that give the road de the name "new".
+fn renaming() -> Works {
+  Works { roads: Map.of_pairs([("new", county.road("d", "e", :e, 3).1)]), close: Set.of(["de"]) }
+}
+
+test "a removal loses a replacement where the works would leave the old sign, and only there" {
+  var before = with_replacement()
+  set_works(edit before, renaming())
+  (position, is_revised, rule): (Text, Bool, Text?) = each(
+    ("new>e", true, none),
+    ("new>e", false, "a removal that loses a replacement has a new revision and no approval"),
+    ("de>e", true, "only a road's township decides on its signs"),
+    ("de>e", false, none),
+  )
+
+  edit_item(edit before, item => item.sign.position = county.at(position))
+  expect broken_rule(before, "cleo", state => {
+    lose_replacement(edit state, :dropped)
+    if is_revised { edit_removal(edit state, item => item.revise()) }
+  }) == rule
+}
