@@ -2,10 +2,11 @@
 // Those about orders read the rows themselves, so that a slip in a route's helper isn't repeated.
 import server/saved_state { Tx }
 import ./names { Name }
-import ./order { Item }
+import ./order { Item, Order }
 import ./road_map { Direction, Position }
 import ./sign { Sign }
 import ./state { admin_role, Standing, State }
+import ./works { Works }
 
 pub fn admin_appoints(before: State, after: State, tx: Tx) -> Bool {
   tx.role >= admin_role or after.roles.all_changes(before.roles, (_, _, _) => false)
@@ -248,6 +249,40 @@ pub fn release_is_whole(before: State, after: State) -> Bool {
     after.orders.get(order_id)?.released_at is not none
       and after.items.get((order_id, sign_id))?.sign == now?.sign
   })
+}
+
+// Rule 10 of NOTES.md. Saving works leaves the map alone, and notes what it has of their roads and
+// places. A release does just those works, on roads and places that are still as they were noted.
+pub fn works_wait_for_release(before: State, after: State) -> Bool {
+  after.orders.all_changes(before.orders, (_, was, now) => {
+    order = now else return true
+    if order.released_at is none {
+      return has_same_layout(before, after) and is_on_site(before, order)
+    }
+
+    was is some(earlier)
+      and order.works == earlier.works
+      and is_on_site(before, earlier)
+      and does_works(before, after, earlier.works.value)
+  })
+}
+
+fn is_on_site(state: State, order: Order) -> Bool {
+  Order { works, site, .. } = order
+  works.roads.all((name, _) => state.roads.get(name) == site.roads.get(name))
+    and works.close.all(name => state.roads.get(name) == site.roads.get(name))
+    and works.places.all((place, _) => state.places.get(place) == site.places.get(place))
+}
+
+fn does_works(before: State, after: State, works: Works) -> Bool {
+  works.roads.all((name, road) => after.roads.get(name) == road)
+    and works.close.all(name => not after.roads.has(name))
+    and works.places.all((place, junction) => after.places.get(place) == junction)
+    and after.roads.all_changes(
+      before.roads,
+      (name, _, _) => works.roads.has(name) or works.close.has(name),
+    )
+    and after.places.all_changes(before.places, (place, _, _) => works.places.has(place))
 }
 
 pub fn removal_is_ordered(before: State, after: State) -> Bool {

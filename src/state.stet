@@ -453,6 +453,12 @@ pub State is saved_state.Stored {
     )
     proved require stay_put
 
+    works_wait = tx.keeps_rule(
+      "works reach the map only at their release, and undo no later change",
+      invariants.works_wait_for_release(before, after),
+    )
+    proved require works_wait
+
     // Running this would follow every sign once more, while other writers wait. So it's proved
     // instead, and only runs on a change that skips the proofs, as those in the tests do.
     if tx.skips_proof {

@@ -441,3 +441,71 @@ test "a removal loses a replacement where the works would leave the old sign, an
     if is_revised { edit_removal(edit state, item => item.revise()) }
   }) == rule
 }
+
+const works_rule = "works reach the map only at their release, and undo no later change"
+
+// These are away from the order's sign. They close ch, lengthen bs and move Ashby.
+fn distant_works() -> Works {
+  Works {
+    roads: Map.of_pairs([county.road("b", "s", :s, 2)]),
+    places: Map.of_pairs([("Ashby", "s")]),
+    close: Set.of(["ch"]),
+  }
+}
+
+// Changes one of the things that those works name, or one that they don't.
+fn change_map(edit state: State, name: Name) {
+  if state.places.has(name) { return state.places.put(name, "c") }
+  state.roads.put(name, Road { ..county.map().roads[name], miles: 9 })
+}
+
+test "saving works leaves the map alone, and notes what it has" {
+  var before = staffed()
+  before.orders.put("o", Order { title: "Works" })
+  expect broken_rule(before, "cleo", state => set_works(edit state, distant_works())) is none
+  name: Name = each("bs", "ch", "Ashby")
+  expect broken_rule(before, "cleo", state => {
+    set_works(edit state, distant_works())
+    change_map(edit state, name)
+  }) == works_rule
+
+  var stale = copy before
+  set_works(edit stale, distant_works())
+  noted = stale.orders.get("o") else panic("it was just saved")
+  change_map(edit before, name)
+  expect broken_rule(before, "cleo", state => state.orders.put("o", noted)) == works_rule
+}
+
+test "a release does all of its works, and nothing else to the map" {
+  var before = with_approved_order()
+  set_works(edit before, distant_works())
+  expect broken_rule(before, "cleo", release_unchecked) is none
+  name: Name = each("bs", "ch", "Ashby", "ab", "Fenwick")
+  expect broken_rule(before, "cleo", state => {
+    release_unchecked(edit state)
+    change_map(edit state, name)
+  }) == works_rule
+}
+
+test "a release undoes no change that was made to the map after its works were saved" {
+  var before = with_approved_order()
+  set_works(edit before, distant_works())
+  name: Name = each("bs", "ch", "Ashby", "ab", "Fenwick")
+  change_map(edit before, name)
+  expect broken_rule(before, "cleo", release_unchecked)
+    == if name == "ab" or name == "Fenwick" { none } else { works_rule }
+}
+
+test "a release's works give no carried sign a problem" {
+  var before = with_approved_order()
+  before.signs.put("first", Standing { sign: county.first_turn })
+  before.signs.put("second", Standing { sign: county.second_turn })
+  edit_item(edit before, item => item.sign = county.sign("ef>e", "Millbrook", :right, 1))
+  (miles, rule): (Distance, Text?) = each((3, none), (4, "a release adds no problem"))
+  var works = renaming()
+  works.roads["new"].miles = miles
+  works.roads["start"] = county.road("a", "b", :e, 1).1
+  works.close.add("ab")
+  set_works(edit before, works)
+  expect broken_rule(before, "cleo", release_unchecked) == rule
+}
