@@ -79,11 +79,24 @@ pub fn move_cancels_approval(before: State, after: State) -> Bool {
   before.orders.all().to_list().all(((order_id, order)) => {
     order.released_at is not none
       or after.orders.get(order_id)?.released_at is not none
-      or before.items.all().under(order_id).to_list().all(((key, earlier)) => {
-        item = after.items.get(key) else return true
-        not is_moved(before, after, order_id, earlier)
-          or (item.revision > earlier.revision and item.decision is none)
-      })
+      or revises_moved_items(before, after, order_id)
+  })
+}
+
+fn revises_moved_items(before: State, after: State, order_id: Str) -> Bool {
+  claim result == every key: (Text, Text) {
+    if key.0 == order_id
+        and before.items.row(key) is some(earlier)
+        and after.items.row(key) is some(item)
+        and is_moved(before, after, order_id, earlier) {
+      item.revision > earlier.revision and item.decision is none
+    }
+  }
+
+  before.items.all().under(order_id).to_list().all(((key, earlier)) => {
+    item = after.items.get(key) else return true
+    not is_moved(before, after, order_id, earlier)
+      or (item.revision > earlier.revision and item.decision is none)
   })
 }
 
@@ -115,10 +128,15 @@ fn changes_works(before: State, after: State, order_id: Str) -> Bool {
     and order.works != earlier.works
 }
 
-// Rule 9 of NOTES.md, for the standing signs.
+// Rule 9 of NOTES.md, for the standing signs. `release_removes_only_listed` keeps a release's new
+// signs from taking an old one's id.
 pub fn standing_signs_stay_put(before: State, after: State) -> Bool {
   after.signs.all_changes(before.signs, (_, was, now) => {
-    was is none or now is none or is_same_standing(before, after, was, now)
+    (some(_), some(standing)) = (was, now) else return true
+    is_same_standing(before, after, was, now)
+      or (standing.order_id is some(order_id)
+        and before.orders.get(order_id)?.released_at is none
+        and after.orders.get(order_id)?.released_at is not none)
   })
 }
 
@@ -213,12 +231,27 @@ fn abandoned_position(was: Item?, now: Item?) -> Position? {
 
 pub fn release_is_approved(before: State, after: State) -> Bool {
   after.orders.all_changes(before.orders, (order_id, _, now) => {
-    now?.released_at is none or after.items.all().under(order_id).values().all(item => {
-      item.decision is some(decision)
-        and decision.verdict is :approved
-        and township_of(before, order_id, item) == decision.township
-    })
+    now?.released_at is none or has_every_approval(before, after, order_id)
   })
+}
+
+fn has_every_approval(before: State, after: State, order_id: Str) -> Bool {
+  claim result == every key: (Text, Text) {
+    if key.0 == order_id and after.items.row(key) is some(item) {
+      is_approved(before, order_id, item)
+    }
+  }
+
+  after.items.all()
+    .under(order_id)
+    .to_list()
+    .all(((_, item)) => is_approved(before, order_id, item))
+}
+
+fn is_approved(state: State, order_id: Str, item: Item) -> Bool {
+  item.decision is some(decision)
+    and decision.verdict is :approved
+    and township_of(state, order_id, item) == decision.township
 }
 
 pub fn release_is_final(before: State, after: State) -> Bool {

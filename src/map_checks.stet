@@ -18,6 +18,10 @@ pub fn require_good_map(map: RoadMap) {
 }
 
 pub fn require_good_works(works: Works, map: RoadMap) {
+  claim if succeeds {
+    every road in works.close { not works.roads.has(road) }
+  }
+
   for road in works.close {
     if not map.roads.has(road) { fail bad_map("close.{road}", "isn't on the map") }
     if works.roads.has(road) {

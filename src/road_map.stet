@@ -37,6 +37,12 @@ pub RoadEnd is Json
 pub data Road { township: Name, miles: Distance, from: RoadEnd, to: RoadEnd }
 pub Road is Json
 
+// Returns the direction in which the road leaves this junction, or none if it doesn't end there.
+pub fn Road.side_at(self, junction: Name) -> Direction? {
+  if junction == @to.junction { return @to.leaves }
+  if junction == @from.junction { @from.leaves } else { none }
+}
+
 pub data RoadMap {
   roads: Map<Name, Road>,
   places: Map<Name, Name>,  // the junction that each place is at

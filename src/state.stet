@@ -1,4 +1,6 @@
 // The stored data, and the rules that every change to it has to follow.
+part proofs/state
+
 import error
 import json { Json }
 import server/saved_state { Tx }
@@ -61,6 +63,12 @@ pub fn State.replace_map(edit self, map: RoadMap) {
 
 // Replaces the map and carries the standing signs, but leaves the orders as they are.
 fn State.redraw(edit self, map: RoadMap) {
+  claim every name: Name { @roads.row(name) == map.roads.get(name) }
+  claim every place: Name { @places.row(place) == map.places.get(place) }
+  claim every id: Text {
+    @keeps_standing(old self, (old @signs).row(id), @signs.row(id))
+  }
+
   before = copy self
   _ = @roads.remove_range(:all)
   _ = @places.remove_range(:all)
@@ -70,7 +78,17 @@ fn State.redraw(edit self, map: RoadMap) {
 }
 
 fn State.carry_signs(edit self, before: State) {
-  for id in @signs.all().keys() {
+  claim every id: Text {
+    @keeps_standing(before, (old @signs).row(id), @signs.row(id))
+  }
+
+  ids = @signs.all().keys()
+  for done, id in ids {
+    invariant every i in done..ids.size { @signs.row(ids[i]) == (old @signs).row(ids[i]) }
+    invariant every other: Text {
+      @keeps_standing(before, (old @signs).row(other), @signs.row(other))
+    }
+
     var standing = @signs.get(id) else panic("the key is from this table")
     position = @carried_from(before, standing.sign.position)
     if position == standing.sign.position { continue }
@@ -86,38 +104,43 @@ pub fn State.carried_from(self, before: State, position: Position) -> Position {
 // Returns where a sign stands now, if the last map had it at `position`, on this side of its
 // junction. It stays on its road while that's at the junction, or if no other takes its place.
 fn State.carried(self, position: Position, side: Direction?, works: Works = no_works) -> Position {
+  claim result == position or @can_carry(position, side, works, result)
+  claim every to: Position {
+    not @can_carry(position, side, works, to) or result != position
+  }
+
   if @side_of(position, works) is not none { return position }
   end = RoadEnd { junction: position.junction, leaves: side else return position }
   Position { ..position, road: @road_at(end, works) else position.road }
 }
 
 fn State.road_at(self, end: RoadEnd, works: Works) -> Name? {
-  names = @roads.all_with_key(it => it.end, (end.junction, end.leaves.name)).keys()
-  if names.first_where(name => not works.names_road(name)) is some(name) { return name }
+  claim if result is some(name) { @road(name, works)?.side_at(end.junction) == end.leaves }
+  claim every name: Name {
+    result is not none or @road(name, works)?.side_at(end.junction) != end.leaves
+  }
+
+  for name in @roads.all_with_key(it => it.end, (end.junction, end.leaves.name)).keys() {
+    if @road(name, works)?.side_at(end.junction) == end.leaves { return name }
+  }
+
   works.road_at(end)
 }
 
 // A sign that's now on another side of its junction, or on another road, isn't where its township
 // saw it.
 fn State.revise_moved_items(edit self, before: State) {
+  claim every key: (Text, Text) {
+    (old self).follows_map(before, key.0, (old @items).row(key), @items.row(key))
+  }
+
   keys = @items.all().keys()
   for done, key in keys {
-    invariant every i in done..keys.size { @items.row(keys[i]) == (old @items).row(keys[i]) }
-    invariant every any_key: (Text, Text) {
-      @items.row(any_key) == (old @items).row(any_key)
-        or ((old @items).row(any_key) is some(earlier)
-          and @side_of(earlier.sign.position) != before.side_of(earlier.sign.position)
-          and @items.row(any_key) is some(later)
-          and later.is_revision_of(earlier))
-    }
-
-    invariant every i in 0..done {
-      if (old @items).row(keys[i]) is some(earlier)
-          and @orders.row(keys[i].0)?.released_at is none
-          and @side_of(earlier.sign.position) != before.side_of(earlier.sign.position) {
-        @items.row(keys[i]) is some(later)
-          and later.revision > earlier.revision
-          and later.decision is none
+    invariant every other: (Text, Text) {
+      if keys[..done].has(other) {
+        (old self).follows_map(before, other.0, (old @items).row(other), @items.row(other))
+      } else {
+        @items.row(other) == (old @items).row(other)
       }
     }
 
@@ -149,8 +172,7 @@ pub fn State.road(self, name: Name, works: Works) -> Road? {
 pub fn State.township_of(self, order_id: Str, item: Item) -> Name? {
   position = item.sign.position
   road = try @road(position.road, @works_under(order_id, item).value)
-  is_at_end = position.junction == road.from.junction or position.junction == road.to.junction
-  if is_at_end { road.township } else { none }
+  if road.side_at(position.junction) is none { none } else { road.township }
 }
 
 // Returns the side of its junction that this position is on, or none if it isn't on the map.
@@ -161,9 +183,7 @@ pub fn State.side_of(self, position: Position, works: Works = no_works) -> Direc
     }
   }
 
-  road = try @road(position.road, works)
-  if position.junction == road.to.junction { return road.to.leaves }
-  if position.junction == road.from.junction { road.from.leaves } else { none }
+  @road(position.road, works)?.side_at(position.junction)
 }
 
 pub fn State.require_on_map(self, position: Position, works: Works = no_works) {
@@ -235,7 +255,24 @@ pub fn State.save_works(edit self, order_id: Str, works: Works) {
 
 // The townships decided on the items along with the earlier works.
 fn State.revise_for_works(edit self, order_id: Str, earlier: Works, works: Works) {
-  for key in @items.all().under(order_id).keys() {
+  claim every key: (Text, Text) {
+    if key.0 == order_id {
+      (old self).follows_works(earlier, works, (old @items).row(key), @items.row(key))
+    } else {
+      @items.row(key) == (old @items).row(key)
+    }
+  }
+
+  keys = @items.all().under(order_id).keys()
+  for done, key in keys {
+    invariant every other: (Text, Text) {
+      if keys[..done].has(other) {
+        (old self).follows_works(earlier, works, (old @items).row(other), @items.row(other))
+      } else {
+        @items.row(other) == (old @items).row(other)
+      }
+    }
+
     var item = @items.get(key) else panic("the key is from this table")
     if item.removes is none {
       item.sign.position =
@@ -248,6 +285,12 @@ fn State.revise_for_works(edit self, order_id: Str, earlier: Works, works: Works
 }
 
 pub fn State.require_current_works(self, order_id: Str) {
+  claim if succeeds {
+    @orders.row(order_id) is some(order)
+      and @matches_site(order)
+      and every name in order.works.close { not order.works.roads.has(name) }
+  }
+
   Order { works, site, .. } = error.found(@orders.get(order_id))
   if works.is_empty() { return }
   map = @road_map()
@@ -265,6 +308,16 @@ fn outdated() -> error.Error {
 // Returns where the order's works would leave an old sign, which is where its replacements are.
 // Only one of their own roads can take a side that the sign's road has now.
 pub fn State.left_by_works(self, order_id: Str, position: Position) -> Position {
+  claim if @orders.row(order_id) is some(order) {
+    side = @side_of(position)
+    (result == position or @can_carry(position, side, order.works.value, result))
+      and every to: Position {
+        if order.works.roads.has(to.road) and @can_carry(position, side, order.works.value, to) {
+          result != position
+        }
+      }
+  }
+
   works = (@orders.get(order_id) else return position).works
   if @side_of(position, works.value) is not none { return position }
   end = RoadEnd { junction: position.junction, leaves: @side_of(position) else return position }
@@ -308,11 +361,21 @@ pub fn State.revise_removals_at(edit self, order_id: Str, position: Position) {
 // Does the order's works, takes down its old signs, and puts up its new ones, each under its item's
 // id. Those are already on the planned map, so they go up after the others are carried.
 fn State.carry_out(edit self, order_id: Str) {
+  claim if @orders.row(order_id) is some(order) { @has_works_done(old self, order.works.value) }
+  claim @keeps_other_signs(old self, order_id)
+
   if @orders.get(order_id) is some(order) and not order.works.is_empty() {
     @redraw(order.works.done_on(@road_map()))
   }
 
+  spec carried = @signs
   for (item_id, item) in @items_of(order_id) {
+    invariant every id: Text {
+      @signs.row(id) is none
+        or @signs.row(id) == carried.row(id)
+        or @signs.row(id)?.order_id == order_id
+    }
+
     match item.removes {
       some(sign_id) => @signs.remove(sign_id)
       none => @signs.put(item_id, Standing { sign: item.sign, order_id })
@@ -352,6 +415,22 @@ pub fn State.status_of(self, order_id: Str, item: Item) -> Status {
 pub fn State.release(edit self, order_id: Str, now: Moment) {
   @require_open(order_id)
   @require_current_works(order_id)
+  @require_approvals(order_id)
+  before = copy self
+  @put_into_effect(order_id, now)
+
+  // The map or the other signs may have changed since the townships approved. A failure undoes the
+  // release.
+  @require_no_new_problems(before)
+}
+
+fn State.require_approvals(self, order_id: Str) {
+  claim every key: (Text, Text) {
+    if succeeds and key.0 == order_id and @items.row(key) is some(item) {
+      @status_of(order_id, item) is :approved
+    }
+  }
+
   items = @items.all().under(order_id).values()
   if items.is_empty() {
     fail error.conflict("The order has no items.", code: "empty_order")
@@ -360,15 +439,28 @@ pub fn State.release(edit self, order_id: Str, now: Moment) {
   if not items.all(item => @status_of(order_id, item) is :approved) {
     fail error.conflict("Every item has to be approved first.", code: "not_approved")
   }
+}
+
+// The order is marked as released before the open ones take its map, so it keeps the old names.
+fn State.put_into_effect(edit self, order_id: Str, now: Moment) {
+  claim @orders.differs_only_at(old @orders, order_id)
+  claim if (old @orders).row(order_id) is some(order) {
+    @orders.row(order_id) is some(released)
+      and identical(released, Order { ..order, released_at: now })
+      and @has_works_done(old self, order.works.value)
+  }
+
+  claim every key: (Text, Text) {
+    @follows_map(old self, key.0, (old @items).row(key), @items.row(key))
+  }
+
+  claim @keeps_other_signs(old self, order_id)
 
   before = copy self
+  order = @orders.get(order_id) else panic("the order was found")
   @carry_out(order_id)
-  _ = @orders.update(order_id, order => order.released_at = now)
-  if not error.found(@orders.get(order_id)).works.is_empty() { @revise_moved_items(before) }
-
-  // The map or the other signs may have changed since the townships approved. A failure undoes the
-  // release.
-  @require_no_new_problems(before)
+  @orders.put(order_id, Order { ..order, released_at: now })
+  if not order.works.is_empty() { @revise_moved_items(before) }
 }
 
 pub State is saved_state.Stored {
@@ -446,12 +538,12 @@ pub State is saved_state.Stored {
       invariants.released_signs_lead_there(before, after),
     )
 
-    stay_put = tx.keeps_rule(
-      "a carried sign stays put",
-      invariants.standing_signs_stay_put(before, after)
-        and invariants.items_stay_put(before, after),
-    )
-    proved require stay_put
+    signs_stay =
+      tx.keeps_rule("a carried sign stays put", invariants.standing_signs_stay_put(before, after))
+    proved require signs_stay
+
+    items_stay = tx.keeps_rule("a carried sign stays put", invariants.items_stay_put(before, after))
+    proved require items_stay
 
     works_wait = tx.keeps_rule(
       "works reach the map only at their release, and undo no later change",

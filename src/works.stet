@@ -21,8 +21,13 @@ pub fn Works.is_empty(self) -> Bool {
 pub fn Works.names_road(self, name: Name) -> Bool { @roads.has(name) or @close.has(name) }
 
 pub fn Works.road_at(self, end: RoadEnd) -> Name? {
+  claim if result is some(name) { @roads.get(name)?.side_at(end.junction) == end.leaves }
+  claim if result is none {
+    every _, road in @roads { road.side_at(end.junction) != end.leaves }
+  }
+
   for name, road in @roads {
-    if road.from == end or road.to == end { return name }
+    if road.side_at(end.junction) == end.leaves { return name }
   }
 
   none
@@ -30,6 +35,16 @@ pub fn Works.road_at(self, end: RoadEnd) -> Name? {
 
 // Returns `map` with the works done. Their own roads come last, so a clash is blamed on them.
 pub fn Works.done_on(self, take map: RoadMap) -> RoadMap {
+  claim every name: Name {
+    result.roads.get(name)
+      == if @names_road(name) { @roads.get(name) } else { (old map).roads.get(name) }
+  }
+
+  claim every place: Name {
+    result.places.get(place)
+      == if @places.has(place) { @places.get(place) } else { (old map).places.get(place) }
+  }
+
   map.roads.retain((name, _) => not @names_road(name))
   for name, road in @roads { map.roads[name] = road }
   for place, junction in @places { map.places[place] = junction }
@@ -38,6 +53,12 @@ pub fn Works.done_on(self, take map: RoadMap) -> RoadMap {
 
 // Returns the roads and places of `map` that the works name.
 pub fn Works.site_on(self, map: RoadMap) -> RoadMap {
+  claim every name: Name {
+    not @names_road(name) or result.roads.get(name) == map.roads.get(name)
+  }
+
+  claim every place, _ in @places { result.places.get(place) == map.places.get(place) }
+
   RoadMap {
     roads: map.roads.filter((name, _) => @names_road(name)),
     places: map.places.filter((place, _) => @places.has(place)),
