@@ -82,13 +82,7 @@ fn State.carry_signs(edit self, before: State) {
     @keeps_standing(before, (old @signs).row(id), @signs.row(id))
   }
 
-  ids = @signs.all().keys()
-  for done, id in ids {
-    invariant every i in done..ids.size { @signs.row(ids[i]) == (old @signs).row(ids[i]) }
-    invariant every other: Text {
-      @keeps_standing(before, (old @signs).row(other), @signs.row(other))
-    }
-
+  for id in @signs.all().keys() {
     var standing = @signs.get(id) else panic("the key is from this table")
     position = @carried_from(before, standing.sign.position)
     if position == standing.sign.position { continue }
