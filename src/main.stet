@@ -4,8 +4,9 @@
 // network.stet numbers the map, trip.stet drives one trip on it, audit.stet checks each sign by its
 // trip, advice.stet finds the signs that are missing, and warnings.stet the old ones that may be
 // misspelled. state.stet has the stored data, invariants.stet the rules for changing it, and
-// access.stet says who may do what. driving.stet says what a good sign is, and proofs/ has the
-// lemmas which show that the check agrees with it.
+// access.stet says who may do what. works.stet has the changes that an order makes to the map.
+// driving.stet says what a good sign is, and proofs/ has the lemmas which show that the check
+// agrees with it.
 import cores
 import settings
 import system
