@@ -140,9 +140,9 @@ pub fn standing_signs_stay_put(before: State, after: State) -> Bool {
   })
 }
 
-// The same for the items, in a change to the roads or to their order's works.
+// The same for the items, in a change to the map, the standing signs or their order's works.
 pub fn items_stay_put(before: State, after: State) -> Bool {
-  has_same_roads = after.roads.all_changes(before.roads, (_, _, _) => false)
+  is_same_layout = has_same_layout(before, after)
   after.items.all_changes(before.items, ((order_id, _), was, now) => {
     (some(earlier), some(item)) = (was, now) else return true
     item.sign == earlier.sign
@@ -152,7 +152,7 @@ pub fn items_stay_put(before: State, after: State) -> Bool {
         item.sign,
         side_of(after, order_id, item),
       )
-      or (has_same_roads and not changes_works(before, after, order_id))
+      or (is_same_layout and not changes_works(before, after, order_id))
   })
 }
 
