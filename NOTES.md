@@ -11,6 +11,8 @@
 8. A warning never changes whether an order can be approved or released.
 9. A carried sign says the same thing at the same junction, to drivers from the same side.
 10. An order's works reach the map only together with its signs, and never undo a change made to the map since they were saved.
+11. One call approves all of my township's pending items in the order, or none of them.
+12. That call never changes another township's item, or a decision that my township has already made.
 
 ## Other rules
 - All roads are two-way. Two can't leave a junction by the same compass point, and none has both ends at one junction. A road has one township, so one that crosses a township line needs a junction there.
@@ -21,7 +23,9 @@
 - Existing signs are recorded even if they're wrong, and drivers obey them like any other. An old sign's problem holds up an order only if the order changes it without curing it. Carrying its `at` to another road's name doesn't change it.
 - An existing sign that names a place that the map lacks is listed under /problems, and trips ignore that name. An order whose drivers would pass the sign gets a warning. It has a name for each such line, even if two are the same.
 - Related signs are those of one order. An order is checked without any other open order, so signs that need each other can't be released apart.
-- Townships approve one item at a time, and only while the whole order passes the check. It's checked again at its release. Until then, the signs that are approved so far needn't make a whole trip.
+- A township approves one item, or all of its pending ones, and only while the whole order passes the check. It's checked again at its release. Until then, the signs that are approved so far needn't make a whole trip.
+- To keep rule 5, the call that approves all of a township's pending items names the `version` of the order that the official saw. It's refused if any item, even another township's, has since been added, dropped, revised or passed to another township. Decisions don't change the version.
+- An item that has passed to my township is pending, whatever its last township decided, so that call approves it too.
 - Several signs can share a position if they name different places. An order never removes a sign that it doesn't list.
 - A released sign counts as standing at once, and a removed one as gone. Installation isn't tracked.
 - A map, or a correction to the existing signs, that would make a released sign lead drivers astray is refused. The signs are carried before that's judged. So to close a road, first release an order that signs another way, or close it in that order's works. A place that a released sign names can't be renamed until the sign is removed.
