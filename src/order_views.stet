@@ -1,5 +1,7 @@
 // How orders are shown to clients.
+import codec
 import json { Json }
+import sha256
 import ./order { Decision, Item, Order, Status }
 import ./sign { Sign }
 import ./state { State }
@@ -50,6 +52,7 @@ fn ItemView.as_released(self) -> ItemView {
 pub data OrderView {
   id: Text,
   title: Text,
+  version: Text,
   released_at: Moment?,
   awaiting: List<Text>,
   items: List<ItemView>,
@@ -69,9 +72,17 @@ pub fn OrderView.new(state: State, id: Str, order: Order) -> OrderView {
   OrderView {
     id,
     title,
+    version: version_of(items),
     released_at,
     awaiting: Set.of(undecided).keys(),
     items,
     works: order.shown_works(),
   }
+}
+
+// Stands for which items an order has, the revision of each, and whose it is to decide. Decisions
+// are left out, so that townships don't hold each other up.
+fn version_of(items: [ItemView]) -> Text {
+  proofs = items.map(item => (item.id, item.revision, item.township))
+  codec.hex(sha256.sha256(json.encode(proofs)))
 }

@@ -113,6 +113,10 @@ pub fn approve(official: TestClient, item: Str, revision: Int = 1) -> Reply {
   official.post("{item}/approval", json.object().put("revision", revision).finish())
 }
 
+pub fn version(reader: TestClient, placed: Placed) -> Text {
+  reader.get(placed.path).text_at("version")
+}
+
 // An order for the county's two turns, which both townships have approved.
 pub fn People.approved_order(self) -> Placed {
   placed = @place_order([county.first_turn, county.second_turn])
