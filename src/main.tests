@@ -39,6 +39,8 @@ fn set_up(name: Str) -> Customer {
   expect people.plan(draft, star).status() == 200
   _ = people.place_order(Arrow.all.map(arrow => county.sign("ce>e", "Fenwick", arrow, 2)))
   _ = people.approved_order()
+  expect shop.approve_share(people.oak, people.place_order([first_turn, second_turn])).status()
+    == 200
 
   stranger = shop.sign_up("{name}-stranger")
   Customer {
@@ -47,14 +49,14 @@ fn set_up(name: Str) -> Customer {
     staff_only: ["/roles/*"],
     refused: [
       (stranger, "/* except /join /login /logout /healthz"),
-      (clerk, "POST /orders/:order_id/items/:item_id/*"),
+      (clerk, "POST /orders/:order_id/items/:item_id/* /orders/:order_id/approval"),
       (people.oak, "POST PUT DELETE /* except /join /login /logout {decisions}"),
     ],
   }
 }
 
-const decisions =
-  "/orders/:order_id/items/:item_id/approval /orders/:order_id/items/:item_id/rejection"
+const decisions = "/orders/:order_id/approval "
+  + "/orders/:order_id/items/:item_id/approval /orders/:order_id/items/:item_id/rejection"
 
 test "each route refuses the roles that it isn't for" with scenarios {
   set_time_limit(10m)

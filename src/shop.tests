@@ -117,6 +117,15 @@ pub fn version(reader: TestClient, placed: Placed) -> Text {
   reader.get(placed.path).text_at("version")
 }
 
+pub fn approve_version(official: TestClient, placed: Placed, seen: Str) -> Reply {
+  official.post("{placed.path}/approval", json.object().put("version", seen).finish())
+}
+
+// Looks at the order, and approves the township's share of it as it is now.
+pub fn approve_share(official: TestClient, placed: Placed) -> Reply {
+  approve_version(official, placed, version(official, placed))
+}
+
 // An order for the county's two turns, which both townships have approved.
 pub fn People.approved_order(self) -> Placed {
   placed = @place_order([county.first_turn, county.second_turn])

@@ -1,0 +1,243 @@
+// Approving a township's share of an order in one call.
+import json
+import server/scenarios { Reply }
+import ./county
+import ./order_views { OrderView }
+import ./road_map { Miles, RoadMap }
+import ./shop { People, Placed, approve_share, approve_version }
+import ./sign { Sign }
+import ./state { Official }
+import ./village { at_church, at_store, bent_mill, road_of, works_of }
+
+// Oak decides on this one, and Elm on the village's other two.
+const to_lakeside: Sign = county.sign("Mill>store", "Lakeside", :left, 1)
+
+fn lakeside_map() -> RoadMap {
+  var map = village.map()
+  map.places["Lakeside"] = "lake"
+  map
+}
+
+fn with_lakeside(scene: fn(People)) {
+  shop.with_shop(people => {
+    expect people.supply(lakeside_map()).status() == 204
+    scene(people)
+  })
+}
+
+fn three_signs(people: People) -> Placed { people.place_order([at_church, at_store, to_lakeside]) }
+
+fn refusal(reply: Reply) -> Text { "{reply.status()} {reply.text_at("error")}" }
+
+// Lists who decided on each item, as in "ellen of Elm, nobody".
+fn deciders(reply: Reply) -> Text {
+  json.decode<OrderView>(reply.body).items
+    .map(item => item.decision.map(made => "{made.official} of {made.township}") else "nobody")
+    .join(", ")
+}
+
+test "each township approves its share in one call" with scenarios {
+  with_lakeside(people => {
+    placed = three_signs(people)
+    approved = approve_share(people.elm, placed)
+    expect approved.status() == 200 and approved.body == people.clerk.get(placed.path).body
+    expect people.items(placed)
+      == "Main 1>church approved 1, Main 2>store approved 1, Mill>store pending 1"
+    expect deciders(approved) == "ellen of Elm, ellen of Elm, nobody"
+    expect approved.json_at("awaiting") == `["Oak"]`
+    expect people.elm.get("/orders?awaiting=Elm").int_at("orders.size") == 0
+    expect refusal(people.release(placed)) == "409 not_approved"
+
+    expect approve_share(people.oak, placed).status() == 200
+    scenarios.kill()
+    scenarios.start([])
+    released = people.release(placed)
+    expect released.status() == 201 and released.int_at("make.size") == 3
+    for i, official in ["ellen", "ellen", "oscar"] {
+      expect released.text_at("make.{i}.approval.official") == official
+    }
+  })
+}
+
+test "an item that's already approved keeps its official and its time" with scenarios {
+  with_lakeside(people => {
+    placed = three_signs(people)
+    first = shop.approve(people.elm, placed.items[0])
+    scenarios.wait(1h)
+    eli = shop.appoint("eli", :official(Official { township: "Elm" }))
+    approved = approve_share(eli, placed)
+    expect deciders(approved) == "ellen of Elm, eli of Elm, nobody"
+    expect approved.json_at("items.0.decision") == first.json_at("decision")
+    expect approved.text_at("items.1.decision.at") > first.text_at("decision.at")
+    expect refusal(approve_share(people.elm, placed)) == "409 nothing_to_approve"
+  })
+}
+
+test "a rejection stands, and takes back an approval that the call gave" with scenarios {
+  with_lakeside(people => {
+    placed = three_signs(people)
+    rejection = `{"revision":1,"reason":"Too near the church"}`
+    rejected = people.elm.post("{placed.items[0]}/rejection", rejection)
+    approved = approve_share(people.elm, placed)
+    expect people.statuses(placed) == "rejected approved pending"
+    expect approved.text_at("items.0.decision.reason") == "Too near the church"
+    expect approved.json_at("items.0.decision") == rejected.json_at("decision")
+
+    expect people.elm.post("{placed.items[1]}/rejection", rejection).status() == 200
+    expect refusal(approve_share(people.elm, placed)) == "409 nothing_to_approve"
+    expect people.statuses(placed) == "rejected rejected pending"
+  })
+}
+
+test "no share is approved while the order has a problem, or by anyone else" with scenarios {
+  with_lakeside(people => {
+    placed = people.place_order([at_church, to_lakeside])
+    expect refusal(approve_share(people.elm, placed)) == "409 has_problems"
+    expect refusal(approve_share(people.oak, placed)) == "409 has_problems"
+    expect people.statuses(placed) == "pending pending"
+
+    ash = shop.appoint("asha", :official(Official { township: "Ash" }))
+    expect refusal(approve_share(ash, placed)) == "409 nothing_to_approve"
+    expect refusal(approve_share(people.clerk, placed)) == "403 not_an_official"
+    expect approve_version(people.elm, Placed { path: "/orders/unknown", items: [] }, "").status()
+      == 404
+  })
+}
+
+// Releases the village's two signs. Then makes an order that bends Mill, gives Main 2 to Ash, and
+// replaces the sign at the store.
+fn rebuilt_store(people: People) -> Placed {
+  signed = people.place_order([at_church, at_store])
+  expect approve_share(people.elm, signed).status() == 200
+  old_sign = people.release(signed).text_at("make.1.id")
+  expect refusal(approve_share(people.elm, signed)) == "409 released"
+
+  placed = people.place_order([])
+  works = works_of([], [bent_mill, ("Main 2", road_of("Ash", "church e", "store w", 3))])
+  expect people.plan(placed, works).status() == 200
+  _ = people.add_removal(placed, old_sign)
+  _ = people.add_sign(placed, village.bear_left)
+  placed
+}
+
+test "a share has its removals by the current map, and new signs by the planned one"
+    with scenarios {
+  with_lakeside(people => {
+    placed = rebuilt_store(people)
+    approved = approve_share(people.elm, placed)
+    expect deciders(approved) == "ellen of Elm, nobody"
+    expect people.statuses(placed) == "approved pending"
+      and approved.json_at("awaiting") == `["Ash"]`
+
+    ash = shop.appoint("asha", :official(Official { township: "Ash" }))
+    expect deciders(approve_share(ash, placed)) == "ellen of Elm, asha of Ash"
+    expect people.release(placed).status() == 201
+  })
+}
+
+test "outdated works hold up the call, even for a township that has no item" with scenarios {
+  with_lakeside(people => {
+    placed = rebuilt_store(people)
+    var longer = lakeside_map()
+    longer.roads["Mill"] = road_of("Oak", "store n", "mill s", 2.25)
+    expect people.supply(longer).status() == 204
+    expect refusal(approve_share(people.elm, placed)) == "409 works_outdated"
+    expect refusal(approve_share(people.oak, placed)) == "409 works_outdated"
+    expect refusal(approve_version(people.elm, placed, "stale")) == "409 works_outdated"
+    expect people.items(placed) == "Main 2>store pending 1, Main 2>store pending 1"
+  })
+}
+
+test "an obsolete item is left with no decision" with scenarios {
+  with_lakeside(people => {
+    troy = people.record(county.sign("Main 2>church", "Troy", :ahead, 40))
+    placed = people.place_order([at_church, at_store], [troy])
+    expect people.clerk.delete("/signs/{troy}").status() == 204
+    approved = approve_share(people.elm, placed)
+    expect approved.status() == 200 and deciders(approved) == "ellen of Elm, ellen of Elm, nobody"
+    expect people.statuses(placed) == "approved approved obsolete"
+    expect refusal(approve_share(people.elm, placed)) == "409 nothing_to_approve"
+  })
+}
+
+test "one call approves 200 signs" with scenarios {
+  shop.with_shop(people => {
+    var line = RoadMap { roads: Map(), places: Map.of_pairs([("End", "j201")]) }
+    for i in 1..=201 {
+      line.roads["r{i}"] = road_of("Elm", "j{i - 1} e", "j{i} w", 1)
+    }
+
+    expect people.supply(line).status() == 204
+    placed = people.place_order(List.filled_by(200, i => {
+      county.sign("r{i + 1}>j{i + 1}", "End", :ahead, Miles.units(100 * (200 - i)))
+    }))
+
+    expect approve_share(people.elm, placed).json_at("awaiting") == "[]"
+    released = people.release(placed)
+    expect released.status() == 201 and released.int_at("make.size") == 200
+  })
+}
+
+test "nothing is approved if the order has changed since the official looked" with scenarios {
+  change = each("corrected", "added", "swapped", "works", "carried", "given")
+  with_lakeside(people => {
+    placed = three_signs(people)
+    seen = shop.version(people.elm, placed)
+    var map = lakeside_map()
+    match change {
+      "corrected" => {
+        corrected = county.sign("Main 2>store", "Millbrook", :left, 2.1)
+        _ = people.clerk.put(placed.items[1], json.encode(corrected))
+      }
+      "added" => _ = people.add_sign(placed, county.sign("Main 3>store", "Millbrook", :right, 2))
+      "swapped" => {
+        _ = people.clerk.delete(placed.items[0])
+        _ = people.add_sign(placed, county.sign("Main 1>church", "Lakeside", :ahead, 4))
+      }
+      "works" => _ = people.plan(placed, works_of([], [village.lane]))
+      "carried" => map.roads["High"] = map.roads.swap_remove("Main 2") else panic("it's on the map")
+      else => map.roads["Mill"] = road_of("Elm", "store n", "mill s", 2)
+    }
+
+    expect people.supply(map).status() == 204
+    changed = people.elm.get(placed.path)
+    refused = approve_version(people.elm, placed, seen)
+    expect refusal(refused) == "409 stale_revision"
+      and not refused.contains(changed.text_at("version"))
+    expect people.elm.get(placed.path).body == changed.body
+    expect approve_share(people.elm, placed).status() == 200
+  })
+}
+
+test "the call needs this order's version, and leaves other orders alone" with scenarios {
+  with_lakeside(people => {
+    (placed, twin) = (three_signs(people), three_signs(people))
+    expect people.elm.post("{placed.path}/approval", "\{}").status() == 400
+    for wrong in ["", shop.version(people.elm, twin)] {
+      expect refusal(approve_version(people.elm, placed, wrong)) == "409 stale_revision"
+    }
+
+    expect approve_share(people.elm, placed).status() == 200
+    expect people.statuses(twin) == "pending pending pending"
+  })
+}
+
+test "a stale version is refused after nothing_to_approve, and before has_problems" with scenarios {
+  with_lakeside(people => {
+    placed = people.place_order([at_church])
+    expect refusal(approve_version(people.oak, placed, "stale")) == "409 nothing_to_approve"
+    expect refusal(approve_version(people.elm, placed, "stale")) == "409 stale_revision"
+  })
+}
+
+test "a road's new township approves an item that its last one rejected" with scenarios {
+  with_lakeside(people => {
+    placed = three_signs(people)
+    _ = people.oak.post("{placed.items[2]}/rejection", `{"revision":1,"reason":"It's gravel."}`)
+    var map = lakeside_map()
+    map.roads["Mill"] = road_of("Elm", "store n", "mill s", 2)
+    expect people.supply(map).status() == 204
+    expect deciders(approve_share(people.elm, placed)) == "ellen of Elm, ellen of Elm, ellen of Elm"
+    expect people.statuses(placed) == "approved approved approved"
+  })
+}
