@@ -1,5 +1,6 @@
 // Approving a township's share of an order in one call.
 import json
+import tasks
 import server/scenarios { Reply }
 import ./county
 import ./order_views { OrderView }
@@ -239,5 +240,64 @@ test "a road's new township approves an item that its last one rejected" with sc
     expect people.supply(map).status() == 204
     expect deciders(approve_share(people.elm, placed)) == "ellen of Elm, ellen of Elm, ellen of Elm"
     expect people.statuses(placed) == "approved approved approved"
+  })
+}
+
+test "one look is enough, whatever is decided after it and however calls race" with scenarios {
+  with_lakeside(people => {
+    placed = three_signs(people)
+    eli = shop.appoint("eli", :official(Official { township: "Elm" }))
+    seen = shop.version(people.elm, placed)
+    replies = simulate(only: [], () => {
+      tasks.map_index(4, i => match i {
+        0 => approve_version(people.elm, placed, seen)
+        1 => approve_version(eli, placed, seen)
+        2 => approve_version(people.oak, placed, seen)
+        else => eli.post("{placed.items[0]}/rejection", `{"revision":1,"reason":"Not there."}`)
+      })
+    })
+
+    (winner, loser) = if replies[0].status() == 200 { ("ellen", 1) } else { ("eli", 0) }
+    expect refusal(replies[loser]) == "409 nothing_to_approve"
+    expect people.statuses(placed) == "rejected approved approved"
+    expect deciders(people.clerk.get(placed.path)) == "eli of Elm, {winner} of Elm, oscar of Oak"
+  })
+}
+
+test "a call that races with a correction never covers the new text" with scenarios {
+  with_lakeside(people => {
+    placed = three_signs(people)
+    seen = shop.version(people.elm, placed)
+    corrected = json.encode(county.sign("Main 2>store", "Millbrook", :left, 2.1))
+    (reply, _) = simulate(only: [], () => {
+      tasks.all(
+        () => approve_version(people.elm, placed, seen),
+        () => people.clerk.put(placed.items[1], corrected),
+      )
+    })
+
+    if reply.status() == 200 {
+      expect people.statuses(placed) == "approved pending pending"
+    } else {
+      expect refusal(reply) == "409 stale_revision"
+      expect people.statuses(placed) == "pending pending pending"
+    }
+  })
+}
+
+test "whatever fails, a share is approved whole or not at all" with scenarios {
+  set_time_limit(5m)
+  with_lakeside(people => {
+    placed = three_signs(people)
+    seen = shop.version(people.elm, placed)
+    elm = people.elm.with_header("idempotency-key", "share")
+    reply = simulate(() => approve_version(elm, placed, seen))
+
+    if reply.end is :status(200) or people.statuses(placed) != "pending pending pending" {
+      expect people.statuses(placed) == "approved approved pending"
+    }
+
+    expect approve_version(elm, placed, seen).status() == 200
+    expect people.statuses(placed) == "approved approved pending"
   })
 }
