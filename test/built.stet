@@ -51,6 +51,19 @@ pub fn timed<E>(label: Literal, work: fn() fails E) {
   Log.line("{label}: {Clock.monotonic() - began}")
 }
 
+data Share is json.Json { version: Text, awaiting: List<Text> }
+
+// Approves all of Elm's items in one call. Every item of the order has to be Elm's.
+pub fn approve_share(official: web.Client, order_id: Str) {
+  seen =
+    json.decode<Share>(official.request("/orders/{order_id}", web.Request { timeout: 60s }).body)
+  body = json.object().put("version", seen.version).finish()
+  timed("share", () => {
+    approved = json.decode<Share>(send(official, "POST", "/orders/{order_id}/approval", body).body)
+    if not approved.awaiting.is_empty() { panic("an item is still pending") }
+  })
+}
+
 pub data WithId is json.Json { id: Text }
 pub data Placed is json.Json { id: Text, items: List<WithId> }
 pub data Report is json.Json { problem_count: Int }

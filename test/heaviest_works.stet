@@ -84,6 +84,7 @@ fn main() {
   timed("rejections", () => reject_all(official, full, revision: 2))
   save_works(clerk, full, "path")
   require_items(clerk, full, "path", revision: 3)
+  built.approve_share(official, full.id)
 
   other = place_order(clerk, List.filled_by(item_count, make))
   order = place_order(clerk, [make(0)])

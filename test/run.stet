@@ -81,6 +81,9 @@ fn main() {
     }
   })
 
+  // The same signs again, to compare one call with all of those.
+  built.approve_share(official, json.decode<Placed>(send(clerk, "POST", "/orders", body).body).id)
+
   timed("release", () => { _ = send(clerk, "POST", "/orders/{order.id}/release", "") })
 
   timed("map again", () => { _ = send(clerk, "PUT", "/map", json.encode(highway())) })
