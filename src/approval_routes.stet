@@ -99,13 +99,46 @@ fn approve_share(
 
 // `seen` is the version of the order that the official was looking at.
 fn approve_pending(edit state: State, tx: Tx, order_id: Str, seen: Str) {
+  // Rule 11 of NOTES.md. All of the township's pending items are approved, or else none is, and
+  // nothing else happens to any item.
+  claim every key: (Text, Text) {
+    if succeeds
+        and key.0 == order_id
+        and (old state.items).row(key) is some(earlier)
+        and (old state.roles).row(tx.user_id) is some(:official(official))
+        and is_pending_for(old state, order_id, earlier, official.township) {
+      state.items.row(key) is some(item)
+        and item.decision is some(made)
+        and item == Item { ..earlier, decision: made }
+        and made.verdict is :approved
+        and made.township == official.township
+    } else {
+      state.items.row(key) == (old state.items).row(key)
+    }
+  }
+
+  // Rule 12. The township never loses a decision that it has made. `State.rules` keeps it from
+  // other townships' items.
+  claim every key: (Text, Text) {
+    if (old state.roles).row(tx.user_id) is some(:official(official))
+        and (old state.items).row(key)?.decision?.township == official.township {
+      state.items.row(key) == (old state.items).row(key)
+    }
+  }
+
+  // Rule 5. It approves only the version that the official saw.
+  claim if succeeds {
+    (old state.orders).row(order_id) is some(order)
+      and OrderView(old state, order_id, order).version == seen
+  }
+
+  // The order is checked once, however many items there are.
+  claim State.dry_run.calls.size <= 1
+
   township = access.require_official(state, tx)
   state.require_open(order_id)
   state.require_current_works(order_id)
-  pending = state.items.all().under(order_id).to_list().filter(((_, item)) => {
-    state.township_of(order_id, item) == township and state.status_of(order_id, item) is :pending
-  })
-
+  pending = pending_keys(state, order_id, township)
   if pending.is_empty() {
     fail error.conflict(
       "Your township has no pending item in the order.",
@@ -121,6 +154,40 @@ fn approve_pending(edit state: State, tx: Tx, order_id: Str, seen: Str) {
   }
 
   state.dry_run(order_id).require_no_new_problems(state)
-  decision = callers_decision(tx, township, :approved)
-  for (key, item) in pending { state.items.put(key, Item { ..item, decision }) }
+  decide_all(edit state, pending, callers_decision(tx, township, :approved))
+}
+
+fn pending_keys(state: State, order_id: Str, township: Name) -> List<(Text, Text)> {
+  claim every key: (Text, Text) {
+    result.has(key)
+      == (key.0 == order_id
+        and state.items.row(key) is some(item)
+        and is_pending_for(state, order_id, item, township))
+  }
+
+  state.items.all().under(order_id).keys().filter(key => {
+    state.items.get(key) is some(item)
+      and state.township_of(order_id, item) == township
+      and state.status_of(order_id, item) is :pending
+  })
+}
+
+fn decide_all(edit state: State, keys: [(Text, Text)], decision: Decision) {
+  claim every key: (Text, Text) {
+    if keys.has(key) and (old state.items).row(key) is some(earlier) {
+      state.items.row(key) == Item { ..earlier, decision }
+    } else {
+      state.items.row(key) == (old state.items).row(key)
+    }
+  }
+
+  for key in keys {
+    _ = state.items.update(key, item => item.decision = decision)
+  }
+}
+
+spec fn is_pending_for(state: State, order_id: Str, item: Item, township: Name) -> Bool {
+  state.township_of(order_id, item) == township
+    and item.decision?.township != township
+    and if item.removes is some(sign_id) { state.signs.row(sign_id) is not none }
 }
