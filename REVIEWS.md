@@ -38,3 +38,29 @@ Each of these is as the documents or an earlier ticket say, but could hurt someo
 - Misspelled and repeated JSON fields, odd distances, odd paths and paging, invisible characters in names, and `?awaiting=` behind 12,000 other orders.
 - 4,900 roads, 2,000 places and 1,800 released signs of 8 lines, and 50 orders whose works rename every road.
 - Data written by the build from before roadworks, then opened, carried and released by this one.
+
+## 2027-01-08, of commit 5ff63aa
+
+No new bug. The code is as the review above found it, so that one's bug is still open. This one looked where it didn't, on the built server.
+
+### For the owner to decide
+Each of these is as the documents or a ticket say, but could hurt someone. The worst come first. The map, with Lakeside, and signs A and B are as in TICKET.md.
+
+- **Renaming a junction cuts off the works that join it, and a sign that strands its drivers is then released.** Start without Main 3 and Lakeside, so that store is only a bend. An order's works add Main 3, and it makes A, which rightly fails as `stranded`. A new map only renames store to shop. The order now has no problem and no warning, Elm approves it, and the release gives 201. The map has both shop and store, with Main 3 joined to nothing, and GET /problems is empty. Real drivers go straight on to the lake. The works weren't outdated, since no road or place that they name had changed, but an owner may well expect rule 10 to cover their junctions.
+- **Renaming a junction also hides its recorded signs from the check.** Record "Lakeside left 1" on Main 2 at store. "Lakeside ahead 4" on Main 1 at church then fails, rightly. A map that only renames store to shop gives 204, and the order has no problem and no warning, and is released. Real drivers still turn off to the mill. The old sign shows only in GET /problems, as `off_map`, and adding its removal to an order gives 400 `off_map`.
+- **A map that's edited from an earlier copy undoes released works without a word.** A clerk gets the map. An order of B is released, with works that make Mill Ash's and 2.4 miles long, and add a lane and a place. The clerk corrects Main 1's length in their copy and sends it, which gives 204. Mill is Oak's and 2 miles again, and the lane and the place are gone. PUT /map has no version, and rule 10 only protects the map from works, and not works from a map.
+- **If works give the road to another township, a replacement can be rewritten after its removal is approved.** B is released. An order's works give Main 2 to Ash. It removes B, and makes "Millbrook left 2.25" there. Elm approves the removal. The clerk corrects the new sign to "Lakeside ahead 1", Ash approves it, and the release gives 201. The turn to Millbrook has no sign, and Elm was never asked again. The ticket leaves such a removal approved "since the township has to approve that sign anyway", which isn't so here.
+- **A real sign that's found after a release can't be recorded if it misleads.** Release "Lakeside ahead 4" on Main 1 at church. Recording an overlooked "Lakeside left 1" on Main 2 at store gives 409 `breaks_released_signs`. So it's in no list of problems, and no order can remove it. The clerk would first have to release the removal of the good sign.
+- **An administrator can't be removed, and nobody can change a password.** Restarting with a new ADMIN_PASSWORD leaves the old one working, and the new one gives 401. Restarting with a new ADMIN_NAME adds a second administrator. Their DELETE /roles/admin gives 204, but the first can still sign in and appoint any township's official. GET /roles lists neither.
+- **An old problem can hide a new one further along its trip.** Record A twice, as for signs on both sides of the road, and record B. An order that only removes B has no problem and is released, since both are still `named_twice`. Their drivers now end up at the lake. With A recorded once, the order has a problem.
+- **A sign for a town beyond the map can't be remade, and works can leave it pointing at no road.** Record one sign on Main 2 at store, with "Troy ahead 40" and "Millbrook left 3". An order that only corrects the 3 to 2 fails with `unknown_place`, so the clerk has to leave Troy out or put it on the map. Works that have Main 3 leave store by se give that sign no new problem, and no warning unless a new sign's trip passes it.
+
+### Tried, with nothing found
+- About 2,500 orders on random maps, with works that rename half of the roads. Adding the `needed_signs` cured each of 826 lost trips, the advice was empty only where no way was left, and the warnings agreed with a separate model in Python.
+- A release with works racing a new map, a rejection and a cancellation, 150 times.
+- Stored data that's cut short, damaged, missing a file or reached through a link, and a second server on the same folder. The server opened it whole or refused to start, except that a journal which is cut after `kill -9` opens without its last changes, and logs that.
+- Bodies that could pass for `{}` and drop the works, bad names as JSON keys, and the same works in another order after a restart.
+- An Idempotency-Key on a refused change, on another item, from another caller and after a dismissal. Odd account names and roles, and a token after its logout and a restart.
+- A release that would make 2,001 signs, and one that makes 2,000. Paging while rows are added and deleted. Advice over 4,999 roads of 9,999 miles.
+- 400 released orders of up to 200 items, then renaming every road and restarting. Each took under a second, and the first order hadn't changed.
+- README.md's examples, as they're written.
