@@ -5,30 +5,13 @@ import server/scenarios { Reply }
 import ./county
 import ./order_views { OrderView }
 import ./road_map { Miles, RoadMap }
-import ./shop { People, Placed, approve_share, approve_version }
-import ./sign { Sign }
+import ./shop { People, Placed, approve_share, approve_version, refusal }
 import ./state { Official }
-import ./village { at_church, at_store, bent_mill, road_of, works_of }
-
-// Oak decides on this one, and Elm on the village's other two.
-const to_lakeside: Sign = county.sign("Mill>store", "Lakeside", :left, 1)
-
-fn lakeside_map() -> RoadMap {
-  var map = village.map()
-  map.places["Lakeside"] = "lake"
-  map
-}
-
-fn with_lakeside(scene: fn(People)) {
-  shop.with_shop(people => {
-    expect people.supply(lakeside_map()).status() == 204
-    scene(people)
-  })
+import ./village {
+  at_church, at_store, bent_mill, lakeside_map, road_of, to_lakeside, with_lakeside, works_of,
 }
 
 fn three_signs(people: People) -> Placed { people.place_order([at_church, at_store, to_lakeside]) }
-
-fn refusal(reply: Reply) -> Text { "{reply.status()} {reply.text_at("error")}" }
 
 // Lists who decided on each item, as in "ellen of Elm, nobody".
 fn deciders(reply: Reply) -> Text {

@@ -49,6 +49,11 @@ pub fn with_shop(scene: fn(People)) {
 
 pub fn People.supply(self, map: RoadMap) -> Reply { @clerk.put("/map", json.encode(map)) }
 
+pub fn People.current_map(self) -> RoadMap { json.decode<RoadMap>(@clerk.get("/map").body) }
+
+// Describes an error, as in "409 not_approved".
+pub fn refusal(reply: Reply) -> Text { "{reply.status()} {reply.text_at("error")}" }
+
 // Lists the standing signs' positions, as in "ab>b, de>e".
 pub fn People.standing(self) -> Text {
   reply = @clerk.get("/signs")

@@ -69,7 +69,23 @@ pub fn with_village(scene: fn(People)) {
   })
 }
 
-// The order that released those two signs, and their ids.
+pub fn lakeside_map() -> RoadMap {
+  var wider = map()
+  wider.places["Lakeside"] = "lake"
+  wider
+}
+
+// Oak decides on this one, and Elm on the other two.
+pub const to_lakeside: Sign = county.sign("Mill>store", "Lakeside", :left, 1)
+
+pub fn with_lakeside(scene: fn(People)) {
+  shop.with_shop(people => {
+    expect people.supply(lakeside_map()).status() == 204
+    scene(people)
+  })
+}
+
+// The order that released the two signs to Millbrook, and their ids.
 pub data Signed { order: Placed, at_church: Text, at_store: Text }
 
 // Runs the scene once they're released.

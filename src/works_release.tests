@@ -4,7 +4,6 @@ import tasks
 import server/scenarios
 import ./county
 import ./report { Report }
-import ./road_map { RoadMap }
 import ./shop { People, Placed, approve }
 import ./state { Official }
 import ./village { Signed, bent_mill, high, lane, redrawn, road_of, with_signed_village, works_of }
@@ -15,8 +14,6 @@ fn problems(people: People, placed: Placed) -> List<(Text, audit.Fault)> {
   report = json.decode<Report>(people.clerk.get("{placed.path}/problems").body)
   report.problems.map(found => (found.sign, found.fault))
 }
-
-fn current_map(people: People) -> RoadMap { json.decode<RoadMap>(people.elm.get("/map").body) }
 
 // An order that bends Mill and replaces the sign at the store, which Elm has approved.
 fn approved_bend(people: People, signed: Signed) -> Placed {
@@ -35,14 +32,14 @@ fn approved_bend(people: People, signed: Signed) -> Placed {
 test "a rebuilt junction and its new sign are released together" with scenarios {
   with_signed_village((people, signed) => {
     placed = approved_bend(people, signed)
-    expect current_map(people) == village.map()
+    expect people.current_map() == village.map()
 
     released = people.release(placed)
     expect released.status() == 201
     expect json.decode<Works>(released.json_at("works")) == works_of([], [bent_mill])
     expect people.elm.get("{placed.path}/release").body == released.body
     expect not people.elm.get("{signed.order.path}/release").body.contains("works")
-    expect current_map(people) == redrawn([], [bent_mill]) and people.standing_faults() == []
+    expect people.current_map() == redrawn([], [bent_mill]) and people.standing_faults() == []
 
     refused = people.plan(placed, Works {})
     expect refused.status() == 409 and refused.text_at("error") == "released"
@@ -126,7 +123,7 @@ test "works keep the map's other changes, and replace a changed road only if the
     expect people.plan(first, works_of([], [bent_mill])).status() == 200
     expect people.plan(second, resurvey).status() == 200
     expect people.release(first).status() == 201
-    expect current_map(people) == redrawn([], [main_3, bent_mill])
+    expect people.current_map() == redrawn([], [main_3, bent_mill])
     outdated = people.clerk.get("{second.path}/problems")
     expect outdated.status() == 409 and outdated.text_at("error") == "works_outdated"
   })
@@ -202,7 +199,7 @@ test "however a release races with a new map and new works, it undoes neither" w
     })
 
     statuses = (released.status(), supplied.status(), dropped.status())
-    expect (statuses, current_map(people))
+    expect (statuses, people.current_map())
       == if released.status() == 201 {
         ((201, 409, 409), redrawn([], [bent_mill]))
       } else {
@@ -219,7 +216,8 @@ test "whatever fails, the works and the signs are saved together or not at all" 
 
     is_released = people.statuses(placed) == "released released"
     if reply.end is :status(201) { expect is_released }
-    expect current_map(people) == if is_released { redrawn([], [bent_mill]) } else { village.map() }
+    expect people.current_map()
+      == if is_released { redrawn([], [bent_mill]) } else { village.map() }
     expect people.elm.get("/signs").contains("bear_left") == is_released
   })
 }
