@@ -1,7 +1,8 @@
 import json
 import server/scenarios { kill, start }
 import ./county
-import ./shop { with_shop }
+import ./shop { refusal, with_shop }
+import ./village { lakeside_map, redrawn, renamed, road_of, with_lakeside }
 
 test "a new map replaces the old one, and survives a crash" with scenarios {
   with_shop(people => {
@@ -61,5 +62,67 @@ test "a road can be measured again, and a mileage that's then wrong is listed" w
     longer.roads["bd"] = county.road("b", "d", :n, 4).1
     expect people.clerk.put("/map", json.encode(longer)).status() == 204
     expect people.clerk.get("/problems").json_at("problems.0.actual_miles") == "8.00"
+  })
+}
+
+test "a junction can't be renamed while a sign is recorded there" with scenarios {
+  with_lakeside(people => {
+    misleading = people.record(county.sign("Main 2>store", "Lakeside", :left, 1))
+    placed = people.place_order([county.sign("Main 1>church", "Lakeside", :ahead, 4)])
+    expect people.faults(placed) == "stranded at mill"
+
+    shown = people.clerk.get("/map").body
+    new_name = renamed(lakeside_map(), "store", "shop")
+    refused = people.supply(new_name)
+    expect refusal(refused) == "409 signs_off_map"
+    expect refused.json_at("signs") == json.encode([misleading])
+    expect people.clerk.get("/map").body == shown and people.faults(placed) == "stranded at mill"
+
+    expect people.clerk.delete("/signs/{misleading}").status() == 204
+    expect people.supply(new_name).status() == 204
+    _ = people.record(county.sign("Main 2>shop", "Lakeside", :left, 1))
+    expect people.faults(placed) == "stranded at mill"
+  })
+}
+
+test "a recorded sign's road can be renamed but not closed, and a broken trip is refused first"
+    with scenarios {
+  with_lakeside(people => {
+    troy = people.record(county.sign("Main 3>lake", "Troy", :ahead, 40))
+    var by_shore = redrawn(["Main 3"], [("Shore", road_of("Elm", "store e", "lake w", 1))])
+    by_shore.places["Lakeside"] = "lake"
+    expect people.supply(by_shore).status() == 204 and people.standing() == "Shore>lake"
+
+    refused = people.supply(redrawn(["Main 3"], []))
+    expect refusal(refused) == "409 signs_off_map"
+    expect refused.json_at("signs") == json.encode([troy])
+
+    placed = people.place_order([village.at_church, village.at_store])
+    expect shop.approve_share(people.elm, placed).status() == 200
+    expect people.release(placed).status() == 201
+    expect refusal(people.supply(renamed(renamed(by_shore, "store", "shop"), "lake", "pond")))
+      == "409 breaks_released_signs"
+  })
+}
+
+test "a refused map lists each sign that it would lose, until their removal is released"
+    with scenarios {
+  with_lakeside(people => {
+    ids = ["Main 3>store", "Main 1>church", "Main 2>store", "Main 1>farm"].map(position => {
+      people.record(county.sign(position, "Troy", :ahead, 40))
+    })
+
+    // The sign at the church would be carried.
+    farm = ("Farm", road_of("Elm", "barn e", "church w", 1))
+    changed = renamed(redrawn(["Main 1"], [farm]), "store", "shop")
+    lost = [ids[0], ids[2], ids[3]]
+    expect people.supply(changed).json_at("signs") == json.encode(lost)
+    expect people.standing() == "Main 3>store, Main 1>church, Main 2>store, Main 1>farm"
+
+    placed = people.place_order([], lost)
+    expect shop.approve_share(people.elm, placed).status() == 200
+    expect refusal(people.supply(changed)) == "409 signs_off_map"
+    expect people.release(placed).status() == 201
+    expect people.supply(changed).status() == 204 and people.standing() == "Farm>church"
   })
 }

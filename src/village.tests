@@ -42,6 +42,20 @@ pub fn redrawn(gone: [Str], given: [(Name, Road)]) -> RoadMap {
   changed
 }
 
+// The same roads and places, with one junction under another name.
+pub fn renamed(take changed: RoadMap, was: Name, now: Name) -> RoadMap {
+  for _, edit each_road in changed.roads {
+    if each_road.from.junction == was { each_road.from.junction = now }
+    if each_road.to.junction == was { each_road.to.junction = now }
+  }
+
+  for _, edit junction in changed.places {
+    if junction == was { junction = now }
+  }
+
+  changed
+}
+
 // Works that close the roads in `gone`, and give those in `given`.
 pub fn works_of(gone: [Name], given: [(Name, Road)]) -> Works {
   Works { roads: Map.of(given, pair => pair), close: Set.of(gone) }
