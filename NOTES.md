@@ -13,6 +13,7 @@
 10. An order's works reach the map only together with its signs, and never undo a change made to the map since they were saved.
 11. One call approves all of my township's pending items in the order, or none of them.
 12. That call never changes another township's item, or a decision that my township has already made.
+13. No new map takes a standing sign off the map.
 
 ## Other rules
 - All roads are two-way. Two can't leave a junction by the same compass point, and none has both ends at one junction. A road has one township, so one that crosses a township line needs a junction there.

@@ -156,6 +156,15 @@ pub fn items_stay_put(before: State, after: State) -> Bool {
   })
 }
 
+// Rule 13 of NOTES.md. The check can't see a sign that's off the map, but drivers still do.
+pub fn signs_stay_on_map(before: State, after: State) -> Bool {
+  if after.roads.all_changes(before.roads, (_, _, _) => false) { return true }
+  after.signs.all().to_list().all(((id, standing)) => {
+    earlier = before.signs.get(id) else return true
+    before.side_of(earlier.sign.position) is none or after.side_of(standing.sign.position) is not none
+  })
+}
+
 // Whether a standing sign is still there, and has only been carried.
 fn is_same_standing(before: State, after: State, was: Standing?, now: Standing?) -> Bool {
   (some(earlier), some(standing)) = (was, now) else return false

@@ -539,6 +539,8 @@ pub State is saved_state.Stored {
     items_stay = tx.keeps_rule("a carried sign stays put", invariants.items_stay_put(before, after))
     proved require items_stay
 
+    tx.guard_rule("no standing sign leaves the map", invariants.signs_stay_on_map(before, after))
+
     works_wait = tx.keeps_rule(
       "works reach the map only at their release, and undo no later change",
       invariants.works_wait_for_release(before, after),

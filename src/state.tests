@@ -360,6 +360,19 @@ test "a released sign may be carried, but not changed or passed off as a recorde
   }) == rule
 }
 
+test "no standing sign leaves the map" {
+  (position, rule): (Text, Text?) =
+    each(("de>e", "no standing sign leaves the map"), ("ce>e", none), ("nowhere>e", none))
+  var before = staffed()
+  before.signs.put("worn", Standing { sign: county.sign(position, "Troy", :ahead, 40) })
+
+  // The road is renamed and the sign isn't carried, or it ends at another junction.
+  expect broken_rule(before, "cleo", rename_road) == rule
+  expect broken_rule(before, "cleo", state => {
+    expect state.roads.update("de", road => road.to.junction = "x")
+  }) == rule
+}
+
 // Works that make the road de this township's, and this long.
 fn resurvey(township: Name, miles: Distance) -> Works {
   Works { roads: Map.of_pairs([("de", Road { ..county.road("d", "e", :e, miles).1, township })]) }
