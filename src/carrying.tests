@@ -2,6 +2,7 @@
 import server/scenarios
 import ./county
 import ./shop { approve }
+import ./state { Standing, State }
 import ./village { high, redrawn, road_of, with_signed_village, with_village }
 
 test "a road that's split keeps its signs, and the released order keeps its name" with scenarios {
@@ -79,13 +80,22 @@ test "a sign is carried when its road goes on under that name, but ends elsewher
   })
 }
 
-test "a sign that's already off the map isn't carried" with scenarios {
+test "an item that's already off the map isn't carried" with scenarios {
   with_village(people => {
-    _ = people.record(village.at_store)
     placed = people.place_order([village.at_store])
     expect people.supply(redrawn(["Main 2"], [])).status() == 204
     expect people.supply(redrawn(["Main 2"], [high])).status() == 204
-    expect people.standing() == "Main 2>store"
     expect people.items(placed) == "Main 2>store obsolete 2"
   })
+}
+
+// No route takes a sign off the map, but stored data may have one there.
+test "a standing sign that's already off the map isn't carried, and holds up no map" {
+  var stored = State {}
+  stored.replace_map(redrawn(["Main 2"], []))
+  stored.signs.put("worn", Standing { sign: village.at_store })
+  before = copy stored
+  stored.replace_map(redrawn(["Main 2"], [high]))
+  expect stored.signs.get("worn")?.sign == village.at_store
+  expect stored.signs_taken_off(before) == []
 }

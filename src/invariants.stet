@@ -161,7 +161,8 @@ pub fn signs_stay_on_map(before: State, after: State) -> Bool {
   if after.roads.all_changes(before.roads, (_, _, _) => false) { return true }
   after.signs.all().to_list().all(((id, standing)) => {
     earlier = before.signs.get(id) else return true
-    before.side_of(earlier.sign.position) is none or after.side_of(standing.sign.position) is not none
+    before.side_of(earlier.sign.position) is none
+      or after.side_of(standing.sign.position) is not none
   })
 }
 

@@ -19,6 +19,10 @@ fn set_up(name: Str) -> Customer {
   }
 
   clerk = people.clerk
+  spokes = Map.of(Direction.all, way => county.road("hub", "to {way.name}", way, 1))
+  var with_star = county.map()
+  for road_name, road in spokes { with_star.roads[road_name] = road }
+  expect people.supply(with_star).status() == 204
   expect clerk.put("/map", json.encode(county.map())).status() == 204
   worn = people.record(county.sign("de>e", "Fenwick", :ahead, 2))
   removal = people.place_order([], [worn])
@@ -31,7 +35,7 @@ fn set_up(name: Str) -> Customer {
   _ = clerk.put(draft.items[0], json.encode(county.sign("de>e", "Millbrook", :left, 1.25)))
   _ = people.oak.post("{draft.items[0]}/rejection", `{"revision":2,"reason":"Say 1."}`)
   star = Works {
-    roads: Map.of(Direction.all, way => county.road("hub", "to {way.name}", way, 1)),
+    roads: spokes,
     places: Map.of_pairs([("Newton", "hub"), ("Norton", "to n")]),
     close: Set.of(["bs", "ch"]),
   }

@@ -23,7 +23,10 @@ fn supply(caller: Appointed, request: Request, map: RoadMap) -> Response {
   database.write(request, caller.by, (state, tx) => {
     access.require_clerk(state, tx)
     map_checks.require_good_map(map)
+    before = copy state
     state.replace_map(map)
-    report.unless_trips_break(state, http.empty(204))
+    lost = state.signs_taken_off(before)
+    response = if lost.is_empty() { http.empty(204) } else { report.signs_off_map(lost) }
+    report.unless_trips_break(state, response)
   })
 }

@@ -49,6 +49,19 @@ pub fn unless_trips_break(state: State, take response: http.Response) -> http.Re
   http.json(409, json.encode(refusal))
 }
 
+data OffMap is Json { error: Text, message: Text, signs: List<Text> }
+
+// The 409 for a map that would lose the standing signs that have these ids.
+pub fn signs_off_map(take signs: List<Text>) -> http.Response {
+  refusal = OffMap {
+    error: "signs_off_map",
+    message: "These signs would be off the map. Release their removal, or delete their records.",
+    signs,
+  }
+
+  http.json(409, json.encode(refusal))
+}
+
 fn view(layout: Layout, problem: Problem) -> ProblemView {
   audit.Finding { fault, at, actual_miles } = problem.finding
   place = layout.keys.key_for(problem.place)

@@ -209,6 +209,22 @@ pub fn State.broken_trips(self) -> List<audit.Problem> {
   @layout().broken_trips(ids)
 }
 
+// Returns the ids of the standing signs that were on `before`'s map and aren't on this one.
+pub fn State.signs_taken_off(self, before: State) -> List<Text> {
+  claim every id: Text {
+    result.has(id)
+      == (before.signs.row(id) is some(earlier)
+        and @signs.row(id) is some(standing)
+        and before.side_of(earlier.sign.position) is not none
+        and @side_of(standing.sign.position) is none)
+  }
+
+  @signs.all().keys().filter(id => {
+    (some(earlier), some(standing)) = (before.signs.get(id), @signs.get(id)) else return false
+    @side_of(standing.sign.position) is none and before.side_of(earlier.sign.position) is not none
+  })
+}
+
 // Rules 1 and 2 of NOTES.md.
 pub spec fn State.guides_drivers(self) -> Bool {
   every id: Text {
