@@ -2,7 +2,7 @@ import error
 import server/scenarios { kill, start }
 import ./order_views { OrderView }
 import ./shop { People, Placed }
-import ./village { high, lane, road_of, with_signed_village, with_village, works_of }
+import ./village { high, lane, renamed, road_of, with_signed_village, with_village, works_of }
 import ./map_checks
 
 fn shown_works(people: People, placed: Placed) -> Works? {
@@ -144,5 +144,75 @@ test "works are outdated while they would be refused" with scenarios {
     refused = people.plan(placed, works_of([], [lane]))
     expect refused.status() == 400 and refused.text_at("error") == "bad_map"
     expect people.plan(placed, Works {}).status() == 200 and check_error(people, placed) == ""
+  })
+}
+
+test "works are outdated when a junction that they join leaves the map" with scenarios {
+  // A name is given as it is, whatever is in it.
+  store: Name = each("store", `Rémi's "{junction}" \ store`)
+  map = renamed(village.redrawn(["Main 3"], []), "store", store)
+  var main_3 = road_of("Elm", "store e", "lake w", 1)
+  main_3.from.junction = store
+  with_village(people => {
+    expect people.supply(map).status() == 204
+    placed = people.place_order([])
+    expect people.plan(placed, works_of([], [("Main 3", main_3)])).status() == 200
+    item = people.add_sign(placed, village.at_church)
+    expect people.faults(placed) == "stranded at lake"
+    with_barn = renamed(map, "farm", "barn")
+    expect people.supply(with_barn).status() == 204 and people.faults(placed) == "stranded at lake"
+
+    expect people.supply(renamed(with_barn, store, "shop")).status() == 204
+    kill()
+    start([])
+    refusals = [
+      people.clerk.get("{placed.path}/problems"),
+      shop.approve(people.elm, item),
+      shop.approve_share(people.elm, placed),
+      people.release(placed),
+    ]
+
+    for refused in refusals {
+      expect shop.refusal(refused) == "409 works_outdated"
+      expect refused.text_at("message").contains(store)
+    }
+
+    from_shop = works_of([], [("Main 3", road_of("Elm", "shop e", "lake w", 1))])
+    expect people.plan(placed, from_shop).status() == 200
+    expect people.faults(placed) == "stranded at lake"
+  })
+}
+
+test "works are outdated while a junction of theirs has come onto the map" with scenarios {
+  with_village(people => {
+    placed = people.place_order([])
+    expect people.plan(placed, works_of([], [lane])).status() == 200
+    expect shop.approve(people.elm, people.add_sign(placed, village.at_store)).status() == 200
+    track = ("Track", road_of("Elm", "lake s", "homes w", 1))
+    expect people.supply(village.redrawn([], [track])).status() == 204
+    expect check_error(people, placed) == "works_outdated"
+    expect people.release(placed).text_at("message").contains("homes")
+
+    if each(true, false) {
+      expect people.supply(village.map()).status() == 204
+    } else {
+      expect people.plan(placed, works_of([], [lane])).status() == 200
+    }
+
+    expect people.faults(placed) == "" and people.statuses(placed) == "approved"
+    expect people.release(placed).status() == 201
+  })
+}
+
+test "the junction is named even if the works are outdated in another way too" with scenarios {
+  works =
+    each(works_of([], [village.bent_mill]), Works { places: Map.of_pairs([("Newton", "store")]) })
+  with_village(people => {
+    placed = people.place_order([])
+    expect people.plan(placed, works).status() == 200
+    expect people.supply(renamed(village.map(), "store", "shop")).status() == 204
+    refused = people.clerk.get("{placed.path}/problems")
+    expect shop.refusal(refused) == "409 works_outdated"
+    expect refused.text_at("message").contains("store")
   })
 }
