@@ -8,6 +8,7 @@ import ./order { Item, Order }
 import ./road_map { Direction, Position, RoadEnd, RoadMap }
 import ./sign { Sign }
 import ./state { Standing, State }
+import ./village
 import ./works { Works }
 
 fn ends_of(map: RoadMap) -> List<(Name, RoadEnd)> {
@@ -199,4 +200,74 @@ test "works, their check and a later map agree with the plain version" {
   }
 
   expect carried_signs > 100 and carried_items > 100 and carried_problems > 100
+}
+
+fn junctions_of(map: RoadMap) -> Set<Name> { Set.of(ends_of(map).map(((_, end)) => end.junction)) }
+
+// About a third of the roads, and the places that they reach.
+fn random_part(map: RoadMap, edit rng: random.Rng) -> RoadMap {
+  var part = RoadMap { roads: Map(), places: Map() }
+  for name, road in map.roads {
+    if rng.below(3) == 0 { part.roads[name] = road }
+  }
+
+  reached = junctions_of(part)
+  part.places = map.places.filter((_, junction) => reached.has(junction))
+  part
+}
+
+// Works that build one more of the whole map's roads, and may add a place.
+fn random_extension(whole: RoadMap, map: RoadMap, edit rng: random.Rng) -> Works {
+  var works = Works {}
+  if rng.choice(whole.roads.keys()) is some(name) { works.roads[name] = whole.roads[name] }
+  if rng.below(2) == 0 and rng.choice(junctions_of(map).keys()) is some(junction) {
+    works.places["new"] = junction
+  }
+
+  works
+}
+
+// Whether works that were saved on the map `saved` are still up to date on `later`.
+fn is_current(saved: RoadMap, works: Works, later: RoadMap) -> Bool {
+  var state = Shop { world: World { map: saved, signs: Map() } }.stored()
+  state.save_works("o", works)
+  state.replace_map(later)
+  state.require_current_works("o") catch _ { return false }
+  true
+}
+
+test "whichever junction is renamed, works that are still up to date plan the same roads" {
+  var current = 0
+  for seed in 0..300 {
+    var rng = random.new(seed)
+    whole = model.random_world(seed).map
+    map = random_part(whole, edit rng)
+    works = random_extension(whole, map, edit rng)
+    for junction in junctions_of(map) {
+      later = village.renamed(map, junction, "renamed")
+      if not is_current(map, works, later) { continue }
+      expect planned(later, works) == village.renamed(planned(map, works), junction, "renamed")
+      current += 1
+    }
+  }
+
+  expect current > 300
+}
+
+test "works are outdated just when one of their roads, places or junctions differs" {
+  var current = 0, by_junction = 0
+  for seed in 0..1_500 {
+    var rng = random.new(seed)
+    whole = model.random_world(seed).map
+    (map, later) = (random_part(whole, edit rng), random_part(whole, edit rng))
+    works = random_extension(whole, map, edit rng)
+    named =
+      junctions_of(RoadMap { roads: works.roads, places: Map() }).keys() + works.places.values()
+    same_roads = works.roads.all((name, _) => map.roads.get(name) == later.roads.get(name))
+    same_junctions = named.all(name => junctions_of(map).has(name) == junctions_of(later).has(name))
+    expect is_current(map, works, later) == (same_roads and same_junctions)
+    if same_roads and same_junctions { current += 1 } else if same_roads { by_junction += 1 }
+  }
+
+  expect current > 100 and by_junction > 100
 }
