@@ -41,5 +41,6 @@
 - An order with no items can't be released, even if it has works. Nor can one that would leave more than 2,000 signs standing, and that's only found at its release.
 - Works are the same if they give the same roads and places and close the same roads, in any order. Closing a road twice is closing it once. Works whose parts are all empty are no works.
 - A road differs if anything in it does, even if it's only written end for end. Outdated works are up to date again if the map changes back.
+- A junction is on the map while some road ends there. Works that were stored before the service noted their junctions aren't outdated by those until they're next saved.
 - While works are outdated, the order can still be shown, edited and rejected, and its planned map is still the current map with the works done. `works_outdated` comes before any other 409 but `released`.
 - A person has one role. The administrator can give themselves one too.

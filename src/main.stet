@@ -8,6 +8,8 @@
 // driving.stet says what a good sign is, and proofs/ has the lemmas which show that the check
 // agrees with it.
 import cores
+import error
+import json
 import settings
 import system
 import server/auth
@@ -43,6 +45,15 @@ fn sign_in(request: http.SignInRequest) -> auth.SignIn<Text> {
   members.identify_caller(request, database.members())
 }
 
+// An error's own message is logged, so one that quotes a name from the map comes as a sentence.
+fn errors(request: http.Request, failure: error.Error) -> http.Response {
+  (sentence, values) = failure.sentence() else return http.coded_errors(request, failure)
+  var message = sentence
+  for (name, value) in values { message = message.replace("\{{name}}", value) }
+  body = json.object().put("error", failure.client_code()).put("message", message).finish()
+  http.json(failure.status, body)
+}
+
 fn main() {
   system.private_file_modes()  // so that this machine's other users can't read what it saves
   host = settings.host("HOST") else "127.0.0.1"
@@ -54,15 +65,7 @@ fn main() {
   with saved_state.Store = database.open() {
     members.add_admin_from_env("ADMIN_NAME", "ADMIN_PASSWORD", database, admin_role)
     cores.each(config.core_count(port), _ => {
-      http.serve(
-        host,
-        port,
-        http_config,
-        sign_in,
-        http.coded_errors,
-        add_routes,
-        store: database.upkeep(),
-      )
+      http.serve(host, port, http_config, sign_in, errors, add_routes, store: database.upkeep())
     })
   }
 }

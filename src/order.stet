@@ -5,13 +5,16 @@ import ./road_map { RoadMap }
 import ./sign { Sign }
 import ./works { Works }
 
-// `site` is what the map had of the works' roads and places when they were last saved. Both can be
-// as large as a map, so they're frozen, and reading an order doesn't copy them.
+// `site` is what the map had of the works' roads and places when they were last saved, and
+// `junctions` is whether it had each of their junctions. That's empty for works that were saved
+// before it was kept. These can be as large as a map, so they're frozen, and reading an order
+// doesn't copy them.
 pub data Order {
   title: Name,
   released_at: Moment? = none,
   works: Frozen<Works> = Frozen.of(Works {}),
   site: Frozen<RoadMap> = Frozen.of(RoadMap { roads: Map(), places: Map() }),
+  junctions: Frozen<Map<Name, Bool>> = Frozen.of(Map()),
 }
 
 pub fn Order.shown_works(self) -> Works? {

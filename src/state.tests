@@ -380,9 +380,11 @@ fn resurvey(township: Name, miles: Distance) -> Works {
 
 // Saves the order's works, and changes no item.
 fn set_works(edit state: State, works: Works) {
-  site = works.site_on(state.road_map())
+  (site, junctions) = (works.site_on(state.road_map()), state.junctions_on_map(works))
   expect state.orders.update("o", placed => {
-    placed = Order { ..placed, works: Frozen.of(works), site: Frozen.of(site) }
+    placed.works = Frozen.of(works)
+    placed.site = Frozen.of(site)
+    placed.junctions = Frozen.of(junctions)
   })
 }
 
@@ -507,6 +509,46 @@ test "a release undoes no change that was made to the map after its works were s
   change_map(edit before, name)
   expect broken_rule(before, "cleo", release_unchecked)
     == if name == "ab" or name == "Fenwick" { none } else { works_rule }
+}
+
+// These lead a new road from h to x, and put a new place at s.
+fn extension() -> Works {
+  Works {
+    roads: Map.of_pairs([county.road("h", "x", :e, 1)]),
+    places: Map.of_pairs([("Newton", "s")]),
+  }
+}
+
+test "saving works notes each of their junctions, as the map has it" {
+  var before = staffed()
+  before.orders.put("o", Order { title: "Works" })
+  (junction, is_left_out): (Name, Bool) = (each("h", "x", "s"), each(true, false))
+  var noted = before.junctions_on_map(extension())
+  if is_left_out { _ = noted.swap_remove(junction) } else { noted[junction] = not noted[junction] }
+  expect broken_rule(before, "cleo", state => {
+    set_works(edit state, extension())
+    expect state.orders.update("o", placed => placed.junctions = Frozen.of(noted))
+  }) == works_rule
+}
+
+test "works aren't released once a junction of theirs has left the map or come onto it" {
+  var before = with_approved_order()
+  set_works(edit before, extension())
+  (road, rule): ((Name, Road), Text?) = each(
+    (("ch", county.road("c", "y", :e, 1).1), works_rule),
+    (county.road("f", "x", :s, 1), works_rule),
+    (county.road("f", "y", :s, 1), none),
+  )
+
+  before.roads.put(road.0, road.1)
+  expect broken_rule(before, "cleo", release_unchecked) == rule
+}
+
+test "works that were stored without their junctions can still be released" {
+  var before = with_approved_order()
+  set_works(edit before, extension())
+  expect before.orders.update("o", placed => placed.junctions = Frozen.of(Map()))
+  expect broken_rule(before, "cleo", state => state.release("o", Moment.epoch())) is none
 }
 
 test "a release's works give no carried sign a problem" {

@@ -20,6 +20,24 @@ pub fn Works.is_empty(self) -> Bool {
 
 pub fn Works.names_road(self, name: Name) -> Bool { @roads.has(name) or @close.has(name) }
 
+// Returns the junctions in the works' roads and places.
+pub fn Works.junctions(self) -> Set<Name> {
+  claim every _, road in @roads {
+    result.has(road.from.junction) and result.has(road.to.junction)
+  }
+
+  claim every _, junction in @places { result.has(junction) }
+
+  var junctions = Set<Name>()
+  for _, road in @roads {
+    junctions.add(road.from.junction)
+    junctions.add(road.to.junction)
+  }
+
+  for _, junction in @places { junctions.add(junction) }
+  junctions
+}
+
 pub fn Works.road_at(self, end: RoadEnd) -> Name? {
   claim if result is some(name) { @roads.get(name)?.side_at(end.junction) == end.leaves }
   claim if result is none {
