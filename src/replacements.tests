@@ -5,7 +5,9 @@ import server/scenarios
 import ./county
 import ./order_views { OrderView }
 import ./shop { People, Placed, approve }
-import ./village { at_church, at_store, high, lane, with_village, works_of }
+import ./village {
+  at_church, at_store, high, lane, road_of, to_lakeside, with_lakeside, with_village, works_of,
+}
 import ./works { Works }
 
 // An order that replaces the sign at the store. It has the new sign, and then the removal.
@@ -197,5 +199,74 @@ test "a new sign that's left behind on the old road's name isn't a replacement" 
     expect revisions(people, placed) == "pending 4, pending 3"
     expect people.clerk.put(placed.items[0], json.encode(at_church)).status() == 200
     expect revisions(people, placed) == "pending 5, pending 4"
+  })
+}
+
+// Releases the sign at the store, and returns its id.
+fn release_at_store(people: People) -> Text {
+  people.release(approved_by_elm(people, people.place_order([at_store]))).text_at("make.0.id")
+}
+
+// An order whose works put High in Main 2's place, on another side of the store. It removes the
+// sign there, and makes one on High and one at the church. Elm has approved all three.
+fn realignment(people: People) -> Placed {
+  old_sign = release_at_store(people)
+  var placed = people.place_order([])
+  works = works_of(["Main 2"], [("High", road_of("Elm", "church e", "store sw", 3))])
+  expect people.plan(placed, works).status() == 200
+  placed.items = [
+    people.add_removal(placed, old_sign),
+    people.add_sign(placed, county.sign("High>store", "Millbrook", :bear_left, 2)),
+    people.add_sign(placed, at_church),
+  ]
+
+  approved_by_elm(people, placed)
+}
+
+test "under works, a sign on any road at the old one's junction is a replacement" with scenarios {
+  with_lakeside(people => {
+    placed = realignment(people)
+    expect people.clerk.delete(placed.items[2]).status() == 204
+    expect revisions(people, placed) == "approved 1, approved 1"
+    expect people.clerk.delete(placed.items[1]).status() == 204
+    expect revisions(people, placed) == "pending 2"
+    expect shop.refusal(people.release(placed)) == "409 not_approved"
+
+    expect approve(people.elm, placed.items[0], revision: 2).status() == 200
+    released = people.release(placed)
+    expect released.status() == 201
+    expect released.int_at("make.size") == 0 and released.int_at("remove.size") == 1
+  })
+}
+
+test "under works, a replacement is lost by a correction to any other position" with scenarios {
+  (position, removal): (Text, Text) =
+    each(("High>store", "approved 1"), ("Mill>store", "pending 2"), ("High>church", "pending 2"))
+  with_lakeside(people => {
+    placed = realignment(people)
+    corrected = county.sign(position, "Lakeside", :left, 1)
+    expect people.clerk.put(placed.items[1], json.encode(corrected)).status() == 200
+    expect revisions(people, placed) == "{removal}, pending 2, approved 1"
+  })
+}
+
+test "a replacement that a new map carries isn't lost" with scenarios {
+  with_lakeside(people => {
+    placed = realignment(people)
+    _ = people.add_sign(placed, to_lakeside)
+    var map = village.lakeside_map()
+    map.roads["Race"] = map.roads.swap_remove("Mill") else panic("it's on the map")
+    expect people.supply(map).status() == 204
+    expect revisions(people, placed) == "approved 1, approved 1, approved 1, pending 2"
+    expect view(people, placed).items[3].sign.position.road == "Race"
+  })
+}
+
+test "without works, a sign on another road at the junction isn't a replacement" with scenarios {
+  with_lakeside(people => {
+    placed = people.place_order([to_lakeside], [release_at_store(people)])
+    expect approve(people.elm, placed.items[1]).status() == 200
+    expect people.clerk.delete(placed.items[0]).status() == 204
+    expect revisions(people, placed) == "approved 1" and people.release(placed).status() == 201
   })
 }
