@@ -185,12 +185,11 @@ fn is_carried(earlier: Sign, earlier_side: Direction?, sign: Sign, side: Directi
     and side == earlier_side
 }
 
-// A township approves a removal along with the signs that its order makes where its works would
-// leave the old one.
+// Rule 7 of NOTES.md. A township approves a removal along with its replacements.
 pub fn lost_replacement_cancels_approval(before: State, after: State) -> Bool {
-  after.items.all_changes(before.items, ((order_id, _), was, now) => {
-    position = abandoned_position(was, now) else return true
-    revises_removals_at(before, after, order_id, position)
+  after.items.all_changes(before.items, (key, _, _) => {
+    position = abandoned_position(before, after, key) else return true
+    revises_removals_at(before, after, key.0, position)
   })
 }
 
@@ -199,44 +198,52 @@ fn revises_removals_at(before: State, after: State, order_id: Str, position: Pos
     if key.0 == order_id
         and before.items.row(key) is some(earlier)
         and after.items.row(key) is some(item)
-        and earlier.removes is not none
-        and before.left_by_works(order_id, earlier.sign.position) == position {
+        and is_replaced_at(before, order_id, earlier, position) {
       item.revision > earlier.revision and item.decision is none
     }
   }
 
   after.items.all().under(order_id).to_list().all(((key, item)) => {
     earlier = before.items.get(key) else return true
-    earlier.removes is none
-      or before.left_by_works(order_id, earlier.sign.position) != position
+    not is_replaced_at(before, order_id, earlier, position)
       or (item.revision > earlier.revision and item.decision is none)
   })
 }
 
 fn loses_replacement(before: State, after: State, order_id: Str, item: Item) -> Bool {
   claim every key: (Text, Text) {
-    if item.removes is not none
-        and key.0 == order_id
-        and abandoned_position(before.items.row(key), after.items.row(key))
-          == before.left_by_works(order_id, item.sign.position) {
+    if key.0 == order_id
+        and abandoned_position(before, after, key) is some(position)
+        and is_replaced_at(before, order_id, item, position) {
       result
     }
   }
 
-  if item.removes is none { return false }
-  position = before.left_by_works(order_id, item.sign.position)
-  before.items.all().under(order_id).keys().any(key => {
-    abandoned_position(before.items.get(key), after.items.get(key)) == position
+  item.removes is not none and before.items.all().under(order_id).keys().any(key => {
+    abandoned_position(before, after, key) is some(position)
+      and is_replaced_at(before, order_id, item, position)
   })
 }
 
-// Returns the position where an item was to make a sign, if it no longer is.
-fn abandoned_position(was: Item?, now: Item?) -> Position? {
-  earlier = try was
+// Whether this item is a removal, and a sign that its order makes at `position` would replace it.
+fn is_replaced_at(state: State, order_id: Str, item: Item, position: Position) -> Bool {
+  has_works = state.orders.get(order_id) is some(order) and not order.works.is_empty()
+  item.removes is not none
+    and item.sign.position.junction == position.junction
+    and (has_works or item.sign.position.road == position.road)
+}
+
+// Returns the position where an item was to make a sign, if it no longer is. A sign that's carried
+// only takes another road's name.
+fn abandoned_position(before: State, after: State, key: (Text, Text)) -> Position? {
+  earlier = try before.items.get(key)
   if earlier.removes is not none { return none }
   position = earlier.sign.position
-  if now is some(item) and item.removes is none and item.sign.position == position { return none }
-  position
+  item = after.items.get(key) else return position
+  is_kept = item.removes is none
+    and item.sign.position.junction == position.junction
+    and (item.sign.position.road == position.road or is_moved(before, after, key.0, earlier))
+  if is_kept { none } else { position }
 }
 
 pub fn release_is_approved(before: State, after: State) -> Bool {

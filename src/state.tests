@@ -440,21 +440,44 @@ fn renaming() -> Works {
   Works { roads: Map.of_pairs([("new", county.road("d", "e", :e, 3).1)]), close: Set.of(["de"]) }
 }
 
-test "a removal loses a replacement where the works would leave the old sign, and only there" {
+test "a removal's replacements are at its position, or under works anywhere at its junction" {
   var before = with_replacement()
-  set_works(edit before, renaming())
-  (position, is_revised, rule): (Text, Bool, Text?) = each(
-    ("new>e", true, none),
-    ("new>e", false, "a removal that loses a replacement has a new revision and no approval"),
-    ("de>e", true, "only a road's township decides on its signs"),
-    ("de>e", false, none),
-  )
-
+  has_works = each(true, false)
+  if has_works { set_works(edit before, renaming()) }
+  position = each("de>e", "new>e", "ce>e", "de>d", "new>d")
   edit_item(edit before, item => item.sign.position = county.at(position))
+  is_replacement = position == "de>e" or (has_works and position.ends_with(">e"))
+
+  is_revised = each(true, false)
   expect broken_rule(before, "cleo", state => {
-    lose_replacement(edit state, :dropped)
+    lose_replacement(edit state, each(Loss.all))
     if is_revised { edit_removal(edit state, item => item.revise()) }
-  }) == rule
+  })
+    == match (is_replacement, is_revised) {
+      (true, false) => some("a removal that loses a replacement has a new revision and no approval")
+      (false, true) => some("only a road's township decides on its signs")
+      else => none
+    }
+}
+
+test "a replacement that takes another road at its junction is lost, unless it's carried" {
+  var before = with_replacement()
+  set_works(edit before, resurvey("Oak", 3.1))
+  edit_item(edit before, item => item.sign.position = county.at("ce>e"))
+  is_carried = each(true, false)
+  expect broken_rule(before, "cleo", state => {
+    if is_carried {
+      state.roads.put("new", state.roads.get("ce") else panic("it's in the county"))
+      state.roads.remove("ce")
+    }
+
+    edit_item(edit state, item => item.correct(county.sign("new>e", "Millbrook", :left, 1)))
+  })
+    == if is_carried {
+      none
+    } else {
+      "a removal that loses a replacement has a new revision and no approval"
+    }
 }
 
 const works_rule = "works reach the map only at their release, and undo no later change"
