@@ -1,5 +1,8 @@
 # Notes
 
+## Open question
+- In an order with works, is a replacement lost when it's corrected to another road at the same junction? It's still a replacement there, but it faces other drivers, and another township may be the one to approve it. So it counts as lost, like any correction to another position, and the removal has to be approved again.
+
 ## Rules that must always hold
 1. If I follow a released sign, and go straight wherever no sign names my town, I get there, and never pass the same junction twice.
 2. On that trip, no sign tells me that the town is farther than an earlier one did.
@@ -31,7 +34,7 @@
 - A released sign counts as standing at once, and a removed one as gone. Installation isn't tracked.
 - A map, or a correction to the existing signs, that would make a released sign lead drivers astray is refused. The signs are carried before that's judged. So to close a road, first release an order that signs another way, or close it in that order's works. A place that a released sign names can't be renamed until the sign is removed.
 - A new map or a newly recorded sign may make a released sign's mileage wrong. That's accepted, and listed under /problems.
-- Saving a sign unchanged keeps its approval, and so does changing another item, unless a removal loses a replacement by that. Changing it back doesn't restore one.
+- Saving a sign unchanged keeps its approval, and so does changing another item, unless a removal loses a replacement by that. Changing it back doesn't restore one. A replacement that a new map carries or moves isn't lost.
 - A township can change its decision until the release. Nobody else can erase it, even a rejection, except by changing the sign, moving or carrying it with a new map, changing the order's works, dropping the item, or taking away a removal's replacement. The decision stands if its official is dismissed, but counts only while the road is that township's, and the road's new township can replace it.
 - A sign that's dropped and added again, or changed and changed back, starts as pending. An earlier rejection and its reason aren't kept.
 - A new map moves a sign if its road then reaches its junction from another compass point, even when that only corrects a survey. Unless it's released, the sign loses its decision. A junction that keeps its name is taken to be the same one.

@@ -157,7 +157,7 @@ test "however a drop races with an approval and a release, no removal is release
   })
 }
 
-test "a removal's replacements are where the works would leave the old sign" with scenarios {
+test "a replacement that the works have carried is still one" with scenarios {
   village.with_signed_village((people, signed) => {
     troy = people.record(county.sign("Main 2>church", "Troy", :ahead, 40))
     corrected = county.sign("Main 2>store", "Millbrook", :left, 2.25)
@@ -187,7 +187,7 @@ test "a removal's replacements are where the works would leave the old sign" wit
   })
 }
 
-test "a new sign that's left behind on the old road's name isn't a replacement" with scenarios {
+test "a new sign that's left behind on the old road's name is a replacement too" with scenarios {
   with_village(people => {
     placed = replacement_order(people)
     expect people.plan(placed, works_of(["Main 2"], [])).status() == 200
@@ -196,9 +196,9 @@ test "a new sign that's left behind on the old road's name isn't a replacement" 
 
     on_high = county.sign("High>store", "Millbrook", :left, 2)
     expect people.clerk.put(placed.items[0], json.encode(on_high)).status() == 200
-    expect revisions(people, placed) == "pending 4, pending 3"
+    expect revisions(people, placed) == "pending 4, pending 4"
     expect people.clerk.put(placed.items[0], json.encode(at_church)).status() == 200
-    expect revisions(people, placed) == "pending 5, pending 4"
+    expect revisions(people, placed) == "pending 5, pending 5"
   })
 }
 

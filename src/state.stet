@@ -348,33 +348,21 @@ fn outdated_by(junction: Name, was_on_map: Bool) -> error.Error {
   )
 }
 
-// Returns where the order's works would leave an old sign, which is where its replacements are.
-// Only one of their own roads can take a side that the sign's road has now.
-pub fn State.left_by_works(self, order_id: Str, position: Position) -> Position {
-  claim if @orders.row(order_id) is some(order) {
-    side = @side_of(position)
-    (result == position or @can_carry(position, side, order.works.value, result))
-      and every to: Position {
-        if order.works.roads.has(to.road) and @can_carry(position, side, order.works.value, to) {
-          result != position
-        }
-      }
-  }
-
-  works = (@orders.get(order_id) else return position).works
-  if @side_of(position, works.value) is not none { return position }
-  end = RoadEnd { junction: position.junction, leaves: @side_of(position) else return position }
-  Position { ..position, road: works.road_at(end) else position.road }
+// Whether a sign that the order makes at `new` replaces one that it removes from `worn`. Works can
+// realign any road at a junction, so then the road doesn't matter.
+fn State.replaces(self, order_id: Str, new: Position, worn: Position) -> Bool {
+  has_works = @orders.get(order_id) is some(order) and not order.works.is_empty()
+  if has_works { new.junction == worn.junction } else { new == worn }
 }
 
-// The order has lost a sign that it was to make here, so the township has to look again at any that
-// it takes down.
+// The order has lost a sign that it was to make here, so the township has to look again at the
+// removal of any that it was to replace.
 pub fn State.revise_removals_at(edit self, order_id: Str, position: Position) {
   claim every key: (Text, Text) {
     if (old @items).row(key) is some(earlier)
         and key.0 == order_id
         and earlier.removes is not none
-        and (old self).left_by_works(order_id, earlier.sign.position) == position {
+        and (old self).replaces(order_id, position, earlier.sign.position) {
       @items.row(key) is some(later) and later.is_revision_of(earlier)
     } else {
       @items.row(key) == (old @items).row(key)
@@ -387,7 +375,7 @@ pub fn State.revise_removals_at(edit self, order_id: Str, position: Position) {
       if (old @items).row(other) is some(earlier)
           and keys[..done].has(other)
           and earlier.removes is not none
-          and (old self).left_by_works(order_id, earlier.sign.position) == position {
+          and (old self).replaces(order_id, position, earlier.sign.position) {
         @items.row(other) is some(later) and later.is_revision_of(earlier)
       } else {
         @items.row(other) == (old @items).row(other)
@@ -395,7 +383,7 @@ pub fn State.revise_removals_at(edit self, order_id: Str, position: Position) {
     }
 
     var item = @items.get(key) else panic("the key is from this table")
-    if item.removes is none or @left_by_works(order_id, item.sign.position) != position { continue }
+    if item.removes is none or not @replaces(order_id, position, item.sign.position) { continue }
     item.revise()
     @items.put(key, item)
   }

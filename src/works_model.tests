@@ -185,11 +185,6 @@ test "works, their check and a later map agree with the plain version" {
       not found.has(problem) and not shop.world.problems().has(problem)
     })
 
-    for _, sign in shop.world.signs {
-      expect state.left_by_works("o", sign.position)
-        == carried(shop.world.map, expected.map, sign.position)
-    }
-
     before = copy shop
     map = planned(shop.world.map, random_works(shop.world.map, edit rng))
     shop.supply(map)
