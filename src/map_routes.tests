@@ -2,7 +2,7 @@ import json
 import server/scenarios { kill, start }
 import ./county
 import ./shop { refusal, with_shop }
-import ./village { lakeside_map, redrawn, renamed, road_of, with_lakeside }
+import ./village { lakeside_map, redrawn, renamed, road_of, with_lakeside, works_of }
 
 test "a new map replaces the old one, and survives a crash" with scenarios {
   with_shop(people => {
@@ -124,5 +124,35 @@ test "a refused map lists each sign that it would lose, until their removal is r
     expect refusal(people.supply(changed)) == "409 signs_off_map"
     expect people.release(placed).status() == 201
     expect people.supply(changed).status() == 204 and people.standing() == "Farm>church"
+  })
+}
+
+// Makes Main 1 1.1 miles long in a copy of GET /map, and leaves the rest of it as it came.
+fn corrected(shown: Str) -> Text {
+  shown.replace(`"Main 1":{"township":"Elm","miles":1.00`, `"Main 1":{"township":"Elm","miles":1.1`)
+}
+
+test "an earlier copy of the map can't undo released works" with scenarios {
+  with_lakeside(people => {
+    clerk = people.clerk
+    first_copy = corrected(clerk.get("/map").body)
+    placed = people.place_order([village.at_store])
+    ash_mill = road_of("Ash", "store n", "mill s", 2.4)
+    expect people.plan(placed, works_of([], [("Mill", ash_mill)])).status() == 200
+    expect shop.approve_share(people.elm, placed).status() == 200
+    expect people.release(placed).status() == 201
+
+    released = clerk.get("/map").body
+    expect refusal(clerk.put("/map", first_copy)) == "409 stale_revision"
+    expect clerk.get("/map").body == released
+    kill()
+    start([])
+    expect clerk.put("/map", corrected(released)).status() == 204
+    expect people.current_map().roads["Mill"] == ash_mill
+    expect people.current_map().roads["Main 1"].miles == 1.1
+
+    // This is the first copy without its version.
+    expect people.supply(json.decode<RoadMap>(first_copy)).status() == 204
+    expect people.current_map().roads["Mill"].township == "Oak"
   })
 }
