@@ -17,6 +17,7 @@
 11. One call approves all of my township's pending items in the order, or none of them.
 12. That call never changes another township's item, or a decision that my township has already made.
 13. No new map takes a standing sign off the map.
+14. A copy of the map, sent back with its `version`, never undoes a change made since.
 
 ## Other rules
 - All roads are two-way. Two can't leave a junction by the same compass point, and none has both ends at one junction. A road has one township, so one that crosses a township line needs a junction there.
@@ -46,4 +47,5 @@
 - A road differs if anything in it does, even if it's only written end for end. Outdated works are up to date again if the map changes back.
 - A junction is on the map while some road ends there. Works that were stored before the service noted their junctions aren't outdated by those until they're next saved.
 - While works are outdated, the order can still be shown, edited and rejected, and its planned map is still the current map with the works done. `works_outdated` comes before any other 409 but `released`.
+- The map's `version` is text. It never comes back, even if the map does, and sending the same map again keeps it. A bad map, or a `version` of null, gives 400 before the version is compared.
 - A person has one role. The administrator can give themselves one too.

@@ -24,6 +24,7 @@ fn set_up(name: Str) -> Customer {
   for road_name, road in spokes { with_star.roads[road_name] = road }
   expect people.supply(with_star).status() == 204
   expect clerk.put("/map", json.encode(county.map())).status() == 204
+  expect clerk.put("/map", clerk.get("/map").body).status() == 204
   worn = people.record(county.sign("de>e", "Fenwick", :ahead, 2))
   removal = people.place_order([], [worn])
   expect shop.approve(people.oak, removal.items[0]).status() == 200

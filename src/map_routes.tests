@@ -1,4 +1,4 @@
-import json
+import tasks
 import server/scenarios { kill, start }
 import ./county
 import ./shop { refusal, with_shop }
@@ -154,5 +154,43 @@ test "an earlier copy of the map can't undo released works" with scenarios {
     // This is the first copy without its version.
     expect people.supply(json.decode<RoadMap>(first_copy)).status() == 204
     expect people.current_map().roads["Mill"].township == "Oak"
+  })
+}
+
+fn with_version(map: RoadMap, version: Str) -> Text {
+  json.encode(MapCopy { roads: map.roads, places: map.places, version })
+}
+
+test "a stale version comes before any other 409, and a refused map keeps the version"
+    with scenarios {
+  village.with_signed_village((people, _) => {
+    clerk = people.clerk
+    _ = people.record(county.sign("Main 3>lake", "Troy", :ahead, 40))
+    seen = clerk.get("/map").text_at("version")
+    for (junction, code) in [("store", "breaks_released_signs"), ("lake", "signs_off_map")] {
+      map = renamed(village.map(), junction, "new")
+      expect refusal(clerk.put("/map", with_version(map, seen))) == "409 {code}"
+      for wrong in ["", "stale"] {
+        expect refusal(clerk.put("/map", with_version(map, wrong))) == "409 stale_revision"
+      }
+    }
+
+    expect clerk.put("/map", with_version(village.map(), "").replace(`""`, "null")).status() == 400
+    expect clerk.get("/map").text_at("version") == seen
+  })
+}
+
+test "of two clerks who edit the same copy at once, just one is accepted" with scenarios {
+  village.with_village(people => {
+    clerks = [people.clerk, shop.appoint("carl", :clerk)]
+    seen = people.clerk.get("/map").text_at("version")
+    maps = [redrawn([], [village.lane]), redrawn([], [village.bent_mill])]
+    replies = simulate(only: [], () => {
+      tasks.map_index(2, i => clerks[i].put("/map", with_version(maps[i], seen)))
+    })
+
+    winner = if replies[0].status() == 204 { 0 } else { 1 }
+    expect replies[winner].status() == 204 and refusal(replies[1 - winner]) == "409 stale_revision"
+    expect people.current_map() == maps[winner]
   })
 }

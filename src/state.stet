@@ -45,6 +45,7 @@ pub type State {
   pub signs: store.Table<Text, Standing> = store.Table(),
   pub orders: store.Table<Text, Order> = store.Table(),
   pub items: store.Table<(Text, Text), Item> = store.Table(),  // by order id and item id
+  pub map_version: Text = "first",                             // `add_to_change` renews this
 }
 
 pub State is store.Tables
@@ -53,6 +54,15 @@ pub const database = saved_state.Database<State>.new()
 
 pub fn State.road_map(self) -> RoadMap {
   RoadMap { roads: @roads.all().to_map(), places: @places.all().to_map() }
+}
+
+fn State.has_map_of(self, other: State) -> Bool {
+  claim result
+    == ((every name: Name { @roads.row(name) == other.roads.row(name) })
+      and every place: Name { @places.row(place) == other.places.row(place) })
+
+  @roads.all_changes(other.roads, (_, _, _) => false)
+    and @places.all_changes(other.places, (_, _, _) => false)
 }
 
 pub fn State.replace_map(edit self, map: RoadMap) {
@@ -497,10 +507,15 @@ fn State.put_into_effect(edit self, order_id: Str, now: Moment) {
 pub State is saved_state.Stored {
   keeps_members = true
 
+  // This also runs after every change, so no route can forget to renew a version.
+  fn add_to_change(before: State, edit after: State, edit tx: Tx) {
+    if not after.has_map_of(before) { after.map_version = tx.new_id() }
+  }
+
   // This runs after every change, whichever route made it. If a rule is broken, nothing is saved.
   fn rules(before: State, after: State, edit tx: Tx) {
     // A new table won't compile until it's listed here.
-    State { roles: _, roads: _, places: _, signs, orders: _, items: _ } = after
+    State { roles: _, roads: _, places: _, signs, orders: _, items: _, map_version: _ } = after
 
     tx.guard_rule(
       "only the administrator appoints people",
