@@ -193,6 +193,35 @@ test "nothing is approved if the order has changed since the official looked" wi
   })
 }
 
+test "an earlier version stays stale when the change is undone" with scenarios {
+  with_lakeside(people => {
+    (elm, placed) = (people.elm, people.place_order([at_church, at_store]))
+    rejection = `{"revision":1,"reason":"Too near the church"}`
+    expect elm.post("{placed.items[0]}/rejection", rejection).status() == 200
+    first_look = shop.version(elm, placed)
+    var map = lakeside_map()
+    map.roads["Main 1"].township = "Oak"
+    expect people.supply(map).status() == 204
+    expect shop.approve(people.oak, placed.items[0]).status() == 200
+    expect people.supply(lakeside_map()).status() == 204
+    scenarios.kill()
+    scenarios.start([])
+    expect refusal(approve_version(elm, placed, first_look)) == "409 stale_revision"
+    expect people.statuses(placed) == "pending pending"
+
+    second_look = shop.version(elm, placed)
+    expect people.clerk.delete(people.add_sign(placed, to_lakeside)).status() == 204
+    expect refusal(approve_version(elm, placed, second_look)) == "409 stale_revision"
+
+    third_look = shop.version(elm, placed)
+    map = lakeside_map()
+    map.roads["Main 3"].miles = 1.25
+    expect people.supply(map).status() == 204
+    expect approve_version(elm, placed, third_look).status() == 200
+    expect people.statuses(placed) == "approved approved"
+  })
+}
+
 test "the call needs this order's version, and leaves other orders alone" with scenarios {
   with_lakeside(people => {
     (placed, twin) = (three_signs(people), three_signs(people))
