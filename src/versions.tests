@@ -1,11 +1,13 @@
 // Random histories, in which every version that a client has ever seen is sent back after each
 // step.
+import json
 import server/scenarios
 import ./county
 import ./names { Name }
+import ./order_views { OrderView }
 import ./road_map { RoadMap }
-import ./shop { People, refusal }
-import ./village { with_lakeside }
+import ./shop { People, Placed, refusal }
+import ./village { at_store, lane, to_lakeside, with_lakeside, works_of }
 import ./works { Works }
 
 // Each of these undoes itself, so a history often comes back to where it has been.
@@ -92,6 +94,67 @@ test "a copy of the map is accepted just while the map hasn't changed" (steps: H
       }
 
       expect clerk.put("/map", shown).status() == 204 and clerk.get("/map").body == shown
+    }
+  })
+}
+
+type OrderStep = on_map(MapStep) | add | drop | correct | plan(Bool) | reject
+
+fn view(people: People, placed: Placed) -> OrderView {
+  json.decode<OrderView>(people.clerk.get(placed.path).body)
+}
+
+// These leave the order's first item alone, so Elm always has one that's pending.
+fn take_order_step(people: People, placed: Placed, step: OrderStep) {
+  items = view(people, placed).items
+  last = items[items.size - 1]
+  path = "{placed.path}/items/{last.id}"
+  match step {
+    :on_map(map_step) => take_step(people, map_step)
+    :add => _ = people.add_sign(placed, to_lakeside)
+    :plan(has_works) => {
+      planned = people.plan(placed, if has_works { works_of([], [lane]) } else { Works {} })
+      expect planned.text_at("version") == shop.version(people.elm, placed)
+    }
+    _ if items.size == 1 => {}
+    :drop => expect people.clerk.delete(path).status() == 204
+    :correct => {
+      sign = if last.sign == at_store { to_lakeside } else { at_store }
+      expect people.clerk.put(path, json.encode(sign)).status() == 200
+    }
+    :reject => {
+      official = if last.township == "Elm" { people.elm } else { people.oak }
+      rejection = json.object().put("revision", last.revision).put("reason", "No.").finish()
+      expect official.post("{path}/rejection", rejection).status() == 200
+    }
+  }
+}
+
+fn proofs(shown: OrderView) -> List<(Text, Int, Text?)> {
+  shown.items.map(item => (item.id, item.revision, item.township))
+}
+
+test "an order's version changes just when its items do, and no earlier one is accepted" (
+  steps: History<OrderStep>,
+) with scenarios {
+  set_time_limit(120s)
+  with_lakeside(people => {
+    placed = people.place_order([at_store, to_lakeside, village.at_church])
+    var stale = List<Text>()
+    for step in steps {
+      earlier = view(people, placed)
+      take_order_step(people, placed, step)
+      shown = view(people, placed)
+      if proofs(shown) == proofs(earlier) {
+        expect shown.version == earlier.version
+      } else {
+        stale.push(earlier.version)
+      }
+
+      expect not stale.has(shown.version)
+      for seen in stale {
+        expect refusal(shop.approve_version(people.elm, placed, seen)) == "409 stale_revision"
+      }
     }
   })
 }
