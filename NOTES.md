@@ -18,6 +18,7 @@
 12. That call never changes another township's item, or a decision that my township has already made.
 13. No new map takes a standing sign off the map.
 14. A copy of the map, sent back with its `version`, never undoes a change made since.
+15. Once an order's `version` has changed, no earlier one approves anything.
 
 ## Other rules
 - All roads are two-way. Two can't leave a junction by the same compass point, and none has both ends at one junction. A road has one township, so one that crosses a township line needs a junction there.

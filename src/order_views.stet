@@ -72,7 +72,7 @@ pub fn OrderView.new(state: State, id: Str, order: Order) -> OrderView {
   OrderView {
     id,
     title,
-    version: version_of(items),
+    version: version_of(items, state.turnovers_of(id)),
     released_at,
     awaiting: Set.of(undecided).keys(),
     items,
@@ -81,8 +81,12 @@ pub fn OrderView.new(state: State, id: Str, order: Order) -> OrderView {
 }
 
 // Stands for which items an order has, the revision of each, and whose it is to decide. Decisions
-// are left out, so that townships don't hold each other up.
-fn version_of(items: [ItemView]) -> Text {
+// are left out, so that townships don't hold each other up. `turnovers` tells it from an earlier
+// time when the items were the same.
+fn version_of(items: [ItemView], turnovers: Int) -> Text {
   proofs = items.map(item => (item.id, item.revision, item.township))
-  codec.hex(sha256.sha256(json.encode(proofs)))
+
+  // An order that was stored before turnovers were counted keeps the version that it had.
+  hashed = if turnovers == 0 { json.encode(proofs) } else { json.encode((proofs, turnovers)) }
+  codec.hex(sha256.sha256(hashed))
 }

@@ -1,6 +1,7 @@
 import json
 import server/scenarios
 import ./county
+import ./names { Name }
 import ./shop { version }
 import ./village { at_church, at_store, high, lane, redrawn, road_of, with_village, works_of }
 
@@ -20,6 +21,7 @@ test "each change to an order's items gives it a version that it hasn't had" wit
     first = people.add_sign(placed, at_church)
     expect versions.add(version(people.elm, placed))
     expect clerk.delete(first).status() == 204
+    expect versions.add(version(people.elm, placed))
     _ = people.add_sign(placed, at_church)
     expect versions.add(version(people.elm, placed))
 
@@ -31,6 +33,8 @@ test "each change to an order's items gives it a version that it hasn't had" wit
     // A road that passes to another township doesn't revise its items.
     oaks = ("High", road_of("Oak", "church e", "store w", 3))
     expect people.supply(redrawn(["Main 2"], [oaks])).status() == 204
+    expect versions.add(version(people.elm, placed))
+    expect people.supply(redrawn(["Main 2"], [high])).status() == 204
     expect versions.add(version(people.elm, placed))
   })
 }
@@ -50,5 +54,24 @@ test "decisions, and changes that leave the items alone, keep an order's version
     scenarios.start([])
     expect version(people.oak, placed) == seen
     expect people.oak.get("/orders").text_at("orders.0.version") == seen
+  })
+}
+
+test "another order's release can pass an item on and back, but a released order keeps its version"
+    with scenarios {
+  village.with_signed_village((people, signed) => {
+    placed = people.place_order([at_church])
+    released = version(people.elm, signed.order)
+    var versions = Set.of([version(people.elm, placed)])
+    townships: List<Name> = ["Oak", "Elm"]
+    for township in townships {
+      other = people.place_order([], [people.record(county.sign("Mill>mill", "Troy", :ahead, 40))])
+      works = works_of([], [("Main 1", road_of(township, "farm e", "church w", 1))])
+      expect people.plan(other, works).status() == 200
+      expect shop.approve_share(people.oak, other).status() == 200
+      expect people.release(other).status() == 201
+      expect versions.add(version(people.elm, placed))
+      expect version(people.elm, signed.order) == released
+    }
   })
 }

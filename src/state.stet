@@ -45,7 +45,8 @@ pub type State {
   pub signs: store.Table<Text, Standing> = store.Table(),
   pub orders: store.Table<Text, Order> = store.Table(),
   pub items: store.Table<(Text, Text), Item> = store.Table(),  // by order id and item id
-  pub map_version: Text = "first",                             // `add_to_change` renews this
+  pub turnovers: store.Table<Text, Int> = store.Table(),  // by order id, from `count_turnovers`
+  pub map_version: Text = "first",  // `add_to_change` renews this
 }
 
 pub State is store.Tables
@@ -254,6 +255,34 @@ pub spec fn State.guides_drivers(self) -> Bool {
 pub fn State.items_of(self, order_id: Str) -> List<(Text, Item)> {
   @items.all().under(order_id).to_list().map((((_, item_id), item)) => (item_id, item))
 }
+
+// An open order has a turnover when it loses an item, or a new map passes one to another township.
+// Only those changes can be undone without a trace, since ids are never reused and revisions only
+// rise. So with this count in it, an order's version never comes back.
+fn State.count_turnovers(edit self, before: State) {
+  var order_ids = Set<Text>()
+  _ = @items.all_changes(before.items, ((order_id, _), _, now) => {
+    if now is none { order_ids.add(order_id) }
+    true
+  })
+
+  if not @roads.all_changes(before.roads, (_, _, _) => false) {
+    order_ids.extend(@orders.all().keys().filter(order_id => @passes_item(before, order_id)))
+  }
+
+  for order_id in order_ids {
+    if @orders.has(order_id) { @turnovers.put(order_id, before.turnovers_of(order_id) + 1) }
+  }
+}
+
+fn State.passes_item(self, before: State, order_id: Str) -> Bool {
+  @orders.get(order_id)?.released_at is none
+    and before.items.all().under(order_id).values().any(item => {
+      @township_of(order_id, item) != before.township_of(order_id, item)
+    })
+}
+
+pub fn State.turnovers_of(self, order_id: Str) -> Int { @turnovers.get(order_id) else 0 }
 
 pub fn State.require_open(self, order_id: Str) {
   if error.found(@orders.get(order_id)).released_at is not none {
@@ -510,12 +539,22 @@ pub State is saved_state.Stored {
   // This also runs after every change, so no route can forget to renew a version.
   fn add_to_change(before: State, edit after: State, edit tx: Tx) {
     if not after.has_map_of(before) { after.map_version = tx.new_id() }
+    after.count_turnovers(before)
   }
 
   // This runs after every change, whichever route made it. If a rule is broken, nothing is saved.
   fn rules(before: State, after: State, edit tx: Tx) {
     // A new table won't compile until it's listed here.
-    State { roles: _, roads: _, places: _, signs, orders: _, items: _, map_version: _ } = after
+    State {
+      roles: _,
+      roads: _,
+      places: _,
+      signs,
+      orders: _,
+      items: _,
+      turnovers: _,
+      map_version: _,
+    } = after
 
     tx.guard_rule(
       "only the administrator appoints people",
