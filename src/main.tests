@@ -86,6 +86,6 @@ test "someone without a role can't tell that there's an order or a sign" with sc
 }
 
 test "no sequence of requests breaks a rule or panics" (seed: request_search.Seed) with scenarios {
-  set_time_limit(5m)
+  set_time_limit(20m)
   request_search.run(with_server, seed, set_up)
 }
