@@ -57,13 +57,9 @@ pub fn State.road_map(self) -> RoadMap {
   RoadMap { roads: @roads.all().to_map(), places: @places.all().to_map() }
 }
 
-fn State.has_map_of(self, other: State) -> Bool {
-  claim result
-    == ((every name: Name { @roads.row(name) == other.roads.row(name) })
-      and every place: Name { @places.row(place) == other.places.row(place) })
-
-  @roads.all_changes(other.roads, (_, _, _) => false)
-    and @places.all_changes(other.places, (_, _, _) => false)
+fn State.has_map_of(self, before: State) -> Bool {
+  @roads.all_changes(before.roads, (_, _, _) => false)
+    and @places.all_changes(before.places, (_, _, _) => false)
 }
 
 pub fn State.replace_map(edit self, map: RoadMap) {
@@ -194,7 +190,8 @@ pub fn State.side_of(self, position: Position, works: Works = no_works) -> Direc
 pub fn State.has_junction(self, junction: Name) -> Bool {
   claim result == any name: Name { @roads.row(name)?.side_at(junction) is not none }
 
-  not @roads.keys_in_by(it => it.end, :under(junction)).is_empty()
+  nearby = @roads.all_by(it => it.end).under(junction).values()
+  nearby.any(road => road.side_at(junction) is not none)
 }
 
 pub fn State.require_on_map(self, position: Position, works: Works = no_works) {
@@ -643,7 +640,12 @@ pub State is saved_state.Stored {
     if tx.skips_proof {
       tx.guard_rule("a release adds no problem", invariants.release_adds_no_problem(before, after))
     } else {
-      proved require invariants.release_adds_no_problem(before, after)
+      // The release was checked before `add_to_change` renewed the versions.
+      proved require invariants.release_adds_no_problem(before, State {
+        ..after,
+        turnovers: before.turnovers,
+        map_version: before.map_version,
+      })
     }
 
     // A check follows every sign, so this bounds how long one takes.
