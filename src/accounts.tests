@@ -27,3 +27,11 @@ test "the administrator lists roles, and someone who's dismissed loses access" w
     expect not roles.contains("oscar")
   })
 }
+
+test "a short password is refused in the library's words" with scenarios {
+  with_server(() => {
+    refused = anonymous().post("/join", "name=zed&password=a", :form)
+    expect shop.refusal(refused) == "400 bad_password"
+    expect refused.text_at("message") == "the password is too short. It needs at least 8 characters"
+  })
+}
