@@ -48,8 +48,8 @@ fn sign_in(request: http.SignInRequest) -> auth.SignIn<Text> {
 // An error's own message is logged, so `works_outdated` names its junction in a sentence. Some of
 // the library's errors have one too, but it answers those in its own way.
 fn errors(request: http.Request, failure: error.Error) -> http.Response {
-  ("works_outdated", some((sentence, values))) = (failure.client_code(), failure.sentence())
-    else return http.coded_errors(request, failure)
+  ("works_outdated", some((sentence, values))) =
+    (failure.client_code(), failure.sentence()) else return http.coded_errors(request, failure)
   var message = sentence
   for (name, value) in values { message = message.replace("\{{name}}", value) }
   body = json.object().put("error", failure.client_code()).put("message", message).finish()
