@@ -1,5 +1,6 @@
 // Runs the largest orders on heaviest.stet's map, where no old sign names a place that the map has.
-// One order is warned of every sign, and another loses the replacement of all its removals.
+// One order is warned of every sign, and another loses the replacement of all its removals. Then a
+// map would lose every sign.
 import exec
 import json
 import web
@@ -73,6 +74,21 @@ fn lose_replacements(clerk: web.Client, official: web.Client, ids: List<Text>) {
   }
 }
 
+data OffMap is json.Json { error: Text, signs: List<Text> }
+
+// Sends back a copy of the map, with its version, in which every junction is renamed.
+fn lose_every_sign(clerk: web.Client, ids: List<Text>) {
+  shown = clerk.request("/map", web.Request { timeout: 60s })
+  body = shown.text().replace(`"junction `, `"crossing `)
+  timed("off the map", () => {
+    put = web.Request { method: "PUT", body: :bytes("application/json", body), timeout: 60s }
+    :response(reply) = clerk.send("/map", put) else panic("there's no reply")
+    if json.decode<OffMap>(reply.body) != OffMap { error: "signs_off_map", signs: ids } {
+      panic("a lost sign isn't listed")
+    }
+  })
+}
+
 fn main() {
   var server = built.start()
   (clerk, official) = built.staff()
@@ -83,5 +99,6 @@ fn main() {
 
   warn_of_every_sign(clerk, ids)
   lose_replacements(clerk, official, ids)
+  lose_every_sign(clerk, ids)
   if exec.stop(server, :term, 10s) is not :exited(0) { panic("the server didn't stop cleanly") }
 }
