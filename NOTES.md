@@ -30,7 +30,7 @@
 - An existing sign that names a place that the map lacks is listed under /problems, and trips ignore that name. An order whose drivers would pass the sign gets a warning. It has a name for each such line, even if two are the same.
 - Related signs are those of one order. An order is checked without any other open order, so signs that need each other can't be released apart.
 - A township approves one item, or all of its pending ones, and only while the whole order passes the check. It's checked again at its release. Until then, the signs that are approved so far needn't make a whole trip.
-- To keep rule 5, the call that approves all of a township's pending items names the `version` of the order that the official saw. It's refused if any item, even another township's, has since been added, dropped, revised or passed to another township. Decisions don't change the version.
+- To keep rule 5, the call that approves all of a township's pending items names the `version` of the order that the official saw. It's refused if any item, even another township's, has since been added, dropped, revised or passed to another township, even if that has been undone. Decisions don't change the version.
 - An item that has passed to my township is pending, whatever its last township decided, so that call approves it too.
 - Several signs can share a position if they name different places. An order never removes a sign that it doesn't list.
 - A released sign counts as standing at once, and a removed one as gone. Installation isn't tracked.
@@ -40,7 +40,7 @@
 - A township can change its decision until the release. Nobody else can erase it, even a rejection, except by changing the sign, moving or carrying it with a new map, changing the order's works, dropping the item, or taking away a removal's replacement. The decision stands if its official is dismissed, but counts only while the road is that township's, and the road's new township can replace it.
 - A sign that's dropped and added again, or changed and changed back, starts as pending. An earlier rejection and its reason aren't kept.
 - A new map moves a sign if its road then reaches its junction from another compass point, even when that only corrects a survey. Unless it's released, the sign loses its decision. A junction that keeps its name is taken to be the same one.
-- A sign that's already off the map has no side of its junction, so it's never carried.
+- A sign that's already off the map has no side of its junction, so it's never carried. Only stored data from before rule 13 can have a standing sign there.
 - Clerks are trusted with who owns a road, since that's part of the map. They can give a road to another township, by a new map or in an order's works, and delete the record of an existing sign, without anyone's agreement.
 - An item is `obsolete` if its position has left the map, which for a new sign is the planned map, or the sign that it removes is gone. It has to be corrected or dropped before the release. If its position comes back to the map, it has to be approved again.
 - An order with no items can't be released, even if it has works. Nor can one that would leave more than 2,000 signs standing, and that's only found at its release.
