@@ -19,10 +19,6 @@ fn set_up(name: Str) -> Customer {
   }
 
   clerk = people.clerk
-  spokes = Map.of(Direction.all, way => county.road("hub", "to {way.name}", way, 1))
-  var with_star = county.map()
-  for road_name, road in spokes { with_star.roads[road_name] = road }
-  expect people.supply(with_star).status() == 204
   expect clerk.put("/map", json.encode(county.map())).status() == 204
   expect clerk.put("/map", clerk.get("/map").body).status() == 204
   worn = people.record(county.sign("de>e", "Fenwick", :ahead, 2))
@@ -30,13 +26,13 @@ fn set_up(name: Str) -> Customer {
   expect shop.approve(people.oak, removal.items[0]).status() == 200
   expect people.release(removal).status() == 201
 
-  _ = people.record(county.sign("bc>b", "Ashby", :ahead, 1))
+  mistaken = people.record(county.sign("bc>b", "Ashby", :ahead, 1))
   draft = people.place_order([second_turn])
   _ = clerk.post("{draft.path}/items", json.object().put("make", first_turn).finish())
   _ = clerk.put(draft.items[0], json.encode(county.sign("de>e", "Millbrook", :left, 1.25)))
   _ = people.oak.post("{draft.items[0]}/rejection", `{"revision":2,"reason":"Say 1."}`)
   star = Works {
-    roads: spokes,
+    roads: Map.of(Direction.all, way => county.road("hub", "to {way.name}", way, 1)),
     places: Map.of_pairs([("Newton", "hub"), ("Norton", "to n")]),
     close: Set.of(["bs", "ch"]),
   }
@@ -46,6 +42,9 @@ fn set_up(name: Str) -> Customer {
   _ = people.approved_order()
   expect shop.approve_share(people.oak, people.place_order([first_turn, second_turn])).status()
     == 200
+
+  // A sign that's left standing would hold up most of the maps that these tests try.
+  expect clerk.delete("/signs/{mistaken}").status() == 204
 
   stranger = shop.sign_up("{name}-stranger")
   Customer {
