@@ -117,8 +117,8 @@ fn approve_pending(edit state: State, tx: Tx, order_id: Str, seen: Str) {
     }
   }
 
-  // Rule 12. The township never loses a decision that it has made. `State.rules` keeps it from
-  // other townships' items.
+  // Rule 11 again. The township never loses a decision that it has made. `State.rules` keeps it
+  // from other townships' items.
   claim every key: (Text, Text) {
     if (old state.roles).row(tx.user_id) is some(:official(official))
         and (old state.items).row(key)?.decision?.township == official.township {

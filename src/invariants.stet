@@ -156,7 +156,7 @@ pub fn items_stay_put(before: State, after: State) -> Bool {
   })
 }
 
-// Rule 13 of NOTES.md. The check can't see a sign that's off the map, but drivers still do.
+// Rule 12 of NOTES.md. The check can't see a sign that's off the map, but drivers still do.
 pub fn signs_stay_on_map(before: State, after: State) -> Bool {
   if after.roads.all_changes(before.roads, (_, _, _) => false) { return true }
   after.signs.all().to_list().all(((id, standing)) => {
