@@ -194,3 +194,79 @@ test "of two clerks who edit the same copy at once, just one is accepted" with s
     expect people.current_map() == maps[winner]
   })
 }
+
+test "the map keeps its version until it differs, and a bad map is refused before a stale one"
+    with scenarios {
+  with_lakeside(people => {
+    clerk = people.clerk
+    seen = clerk.get("/map").text_at("version")
+    var map = lakeside_map()
+    map.roads = Map.of(map.roads.keys().reversed(), name => (name, lakeside_map().roads[name]))
+    expect people.supply(map).status() == 204 and clerk.get("/map").text_at("version") == seen
+
+    same_mill = works_of([], [("Mill", map.roads["Mill"])])
+    for (new, works) in [(village.at_store, works_of([], [])), (village.at_church, same_mill)] {
+      placed = people.place_order([new])
+      expect people.plan(placed, works).status() == 200
+      expect shop.approve_share(people.elm, placed).status() == 200
+      expect people.release(placed).status() == 201 and clerk.get("/map").text_at("version") == seen
+    }
+
+    map.places["Nowhere"] = "x"
+    expect refusal(clerk.put("/map", with_version(map, "x"))) == "400 bad_map"
+  })
+}
+
+test "a map that's repeated with its idempotency key renews the version once" with scenarios {
+  with_lakeside(people => {
+    (clerk, keyed) = (people.clerk, people.clerk.with_header("idempotency-key", "longer"))
+    seen = clerk.get("/map").text_at("version")
+    var longer = lakeside_map()
+    longer.roads["Main 3"].miles = 1.25
+    expect keyed.put("/map", with_version(longer, seen)).status() == 204
+    renewed = clerk.get("/map").text_at("version")
+    expect renewed != seen
+
+    expect keyed.put("/map", with_version(longer, seen)).status() == 204
+    expect clerk.get("/map").text_at("version") == renewed
+    expect refusal(clerk.put("/map", with_version(longer, seen))) == "409 stale_revision"
+  })
+}
+
+test "a map that would lose a sign changes nothing, though it would carry and pass on others"
+    with scenarios {
+  with_lakeside(people => {
+    troy = people.record(county.sign("Main 1>farm", "Troy", :ahead, 40))
+    placed = people.place_order([village.at_church, village.at_store])
+    expect shop.approve_share(people.elm, placed).status() == 200
+    paths: List<Text> = ["/map", "/signs", placed.path]
+    shown = paths.map(path => people.clerk.get(path).body)
+
+    in_oak = ("Main 1", road_of("Oak", "barn e", "church w", 1))
+    var changed = redrawn(["Main 2"], [in_oak, village.high])
+    changed.places = lakeside_map().places
+    refused = people.supply(changed)
+    expect refusal(refused) == "409 signs_off_map"
+    expect refused.json_at("signs") == json.encode([troy])
+    expect paths.map(path => people.clerk.get(path).body) == shown
+    kill()
+    start([])
+    expect paths.map(path => people.clerk.get(path).body) == shown
+    expect people.release(placed).status() == 201
+  })
+}
+
+test "a released sign that would be off the map is a broken trip, and isn't listed as lost"
+    with scenarios {
+  with_lakeside(people => {
+    placed = people.place_order([village.at_store])
+    expect shop.approve_share(people.elm, placed).status() == 200
+    id = people.release(placed).text_at("make.0.id")
+
+    refused = people.supply(renamed(lakeside_map(), "store", "shop"))
+    expect refusal(refused) == "409 breaks_released_signs" and refused.int_at("problem_count") == 1
+    expect (refused.text_at("problems.0.sign"), refused.text_at("problems.0.fault"))
+      == (id, "off_map")
+    expect not refused.body.contains(`"signs":`)
+  })
+}

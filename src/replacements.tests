@@ -5,6 +5,7 @@ import server/scenarios
 import ./county
 import ./order_views { OrderView }
 import ./shop { People, Placed, approve }
+import ./sign { Sign }
 import ./village {
   at_church, at_store, high, lane, road_of, to_lakeside, with_lakeside, with_village, works_of,
 }
@@ -268,5 +269,35 @@ test "without works, a sign on another road at the junction isn't a replacement"
     expect approve(people.elm, placed.items[1]).status() == 200
     expect people.clerk.delete(placed.items[0]).status() == 204
     expect revisions(people, placed) == "approved 1" and people.release(placed).status() == 201
+  })
+}
+
+// An order with these works. It removes the released sign at the store, and then makes `new`.
+fn replacement_under(people: People, works: Works, new: Sign) -> Placed {
+  old_sign = release_at_store(people)
+  var placed = people.place_order([])
+  expect people.plan(placed, works).status() == 200
+  placed.items = [people.add_removal(placed, old_sign), people.add_sign(placed, new)]
+  placed
+}
+
+test "works that only add a place make a sign on another road a replacement" with scenarios {
+  with_lakeside(people => {
+    newton = Works { places: Map.of_pairs([("Newton", "farm")]) }
+    placed = replacement_under(people, newton, to_lakeside)
+    expect approve(people.elm, placed.items[0]).status() == 200
+    expect people.clerk.delete(placed.items[1]).status() == 204
+    expect revisions(people, placed) == "pending 2"
+  })
+}
+
+test "under works, a replacement that's corrected to another road at its junction is lost"
+    with scenarios {
+  with_lakeside(people => {
+    new = county.sign("Main 2>store", "Millbrook", :left, 2.25)
+    placed = approved_by_elm(people, replacement_under(people, works_of([], [lane]), new))
+    from_lake = county.sign("Main 3>store", "Millbrook", :right, 2)
+    expect people.clerk.put(placed.items[1], json.encode(from_lake)).status() == 200
+    expect revisions(people, placed) == "pending 2, pending 2"
   })
 }

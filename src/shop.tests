@@ -11,9 +11,9 @@ import ./sign { Sign }
 import ./state { Official, Role }
 import ./works { Works }
 
-pub fn with_server(scene: fn()) {
-  scenarios.run(main.main, settings: ["ADMIN_NAME=admin", "ADMIN_PASSWORD=admin password"], scene)
-}
+pub const admin_settings: [Str; _] = ["ADMIN_NAME=admin", "ADMIN_PASSWORD=admin password"]
+
+pub fn with_server(scene: fn()) { scenarios.run(main.main, settings: admin_settings, scene) }
 
 pub fn sign_up(name: Str) -> TestClient {
   as_user(name).with_login(anonymous().post("/join", "name={name}&password={name}+password", :form))
@@ -33,15 +33,18 @@ pub fn appoint(name: Str, role: Role) -> TestClient {
 // A clerk, and an official of each of the county's townships.
 pub data People { clerk: TestClient, elm: TestClient, oak: TestClient }
 
+pub fn appoint_people() -> People {
+  People {
+    clerk: appoint("cleo", :clerk),
+    elm: appoint("ellen", :official(Official { township: "Elm" })),
+    oak: appoint("oscar", :official(Official { township: "Oak" })),
+  }
+}
+
 // Runs the scene on a server that has the county's map, and no signs.
 pub fn with_shop(scene: fn(People)) {
   with_server(() => {
-    people = People {
-      clerk: appoint("cleo", :clerk),
-      elm: appoint("ellen", :official(Official { township: "Elm" })),
-      oak: appoint("oscar", :official(Official { township: "Oak" })),
-    }
-
+    people = appoint_people()
     expect people.clerk.put("/map", json.encode(county.map())).status() == 204
     scene(people)
   })

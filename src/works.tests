@@ -216,3 +216,28 @@ test "the junction is named even if the works are outdated in another way too" w
     expect refused.text_at("message").contains("store")
   })
 }
+
+// Returns the message of the order's check, which has to find its works outdated.
+fn why_outdated(people: People, placed: Placed) -> Text {
+  refused = people.clerk.get("{placed.path}/problems")
+  expect shop.refusal(refused) == "409 works_outdated"
+  refused.text_at("message")
+}
+
+test "the message says which junction has left the map or come onto it, if one has" with scenarios {
+  village.with_lakeside(people => {
+    (adds, closes) = (people.place_order([]), people.place_order([]))
+    expect people.plan(adds, works_of([], [lane])).status() == 200
+    expect people.plan(closes, works_of(["Main 1"], [])).status() == 200
+
+    expect people.supply(renamed(village.lakeside_map(), "church", "chapel")).status() == 204
+    expect why_outdated(people, adds)
+      == "The junction church has left the map. Look at the order's works, and save them again."
+    expect why_outdated(people, closes)
+      == "The map has changed under the order's works. Look at them, and save them again."
+
+    expect people.supply(renamed(village.lakeside_map(), "farm", "homes")).status() == 204
+    expect why_outdated(people, adds)
+      == "The junction homes has come onto the map. Look at the order's works, and save them again."
+  })
+}

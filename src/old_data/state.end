@@ -1,0 +1,2 @@
+
+3029708221 9567 21 2 4805
