@@ -1,12 +1,19 @@
 // A sign shop's service, which checks destination signs against a road map and collects each
 // township's approval. NOTES.md lists the rules that must always hold.
 //
-// network.stet numbers the map, trip.stet drives one trip on it, audit.stet checks each sign by its
-// trip, advice.stet finds the signs that are missing, and warnings.stet the old ones that may be
-// misspelled. state.stet has the stored data, invariants.stet the rules for changing it, and
-// access.stet says who may do what. works.stet has the changes that an order makes to the map.
-// driving.stet says what a good sign is, and proofs/ has the lemmas which show that the check
-// agrees with it.
+// - The check: network.stet numbers the map, trip.stet drives one trip on it, and audit.stet checks
+//   each sign by its trip. advice.stet finds the signs that are missing, and warnings.stet the old
+//   ones that may be misspelled.
+// - Its spec: driving.stet says what a good sign is, and proofs/ has the lemmas which show that the
+//   check agrees with it.
+// - The data: state.stet has the tables, order.stet an order and its items, and works.stet the
+//   changes that an order makes to the map.
+// - Changes to it, in state/: planned_map.stet finds roads under an order's works, carrying.stet
+//   takes signs to a new map, saved_works.stet saves works and finds them outdated,
+//   replacements.stet revises removals, checking.stet runs the check, and release.stet releases an
+//   order. rules.stet lists the rules for every change, and invariants.stet tests each.
+// - The API: accounts.stet and each *_routes.stet have handlers, and access.stet says who may call
+//   them. order_views.stet and report.stet make their replies.
 import cores
 import error
 import json
