@@ -12,6 +12,7 @@
 //   takes signs to a new map, saved_works.stet saves works and finds them outdated,
 //   replacements.stet revises removals, checking.stet runs the check, and release.stet releases an
 //   order. rules.stet lists the rules for every change, and invariants.stet tests each.
+// - Versions: versions.stet says when the map's and an order's change.
 // - The API: accounts.stet and each *_routes.stet have handlers, and access.stet says who may call
 //   them. order_views.stet and report.stet make their replies.
 import cores

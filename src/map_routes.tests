@@ -127,112 +127,6 @@ test "a refused map lists each sign that it would lose, until their removal is r
   })
 }
 
-// Makes Main 1 1.1 miles long in a copy of GET /map, and leaves the rest of it as it came.
-fn corrected(shown: Str) -> Text {
-  shown.replace(`"Main 1":{"township":"Elm","miles":1.00`, `"Main 1":{"township":"Elm","miles":1.1`)
-}
-
-test "an earlier copy of the map can't undo released works" with scenarios {
-  with_lakeside(people => {
-    clerk = people.clerk
-    first_copy = corrected(clerk.get("/map").body)
-    placed = people.place_order([village.at_store])
-    ash_mill = road_of("Ash", "store n", "mill s", 2.4)
-    expect people.plan(placed, works_of([], [("Mill", ash_mill)])).status() == 200
-    expect shop.approve_share(people.elm, placed).status() == 200
-    expect people.release(placed).status() == 201
-
-    released = clerk.get("/map").body
-    expect refusal(clerk.put("/map", first_copy)) == "409 stale_revision"
-    expect clerk.get("/map").body == released
-    kill()
-    start([])
-    expect clerk.put("/map", corrected(released)).status() == 204
-    expect people.current_map().roads["Mill"] == ash_mill
-    expect people.current_map().roads["Main 1"].miles == 1.1
-
-    // This is the first copy without its version.
-    expect people.supply(json.decode<RoadMap>(first_copy)).status() == 204
-    expect people.current_map().roads["Mill"].township == "Oak"
-  })
-}
-
-fn with_version(map: RoadMap, version: Str) -> Text {
-  json.encode(MapCopy { roads: map.roads, places: map.places, version })
-}
-
-test "a stale version comes before any other 409, and a refused map keeps the version"
-    with scenarios {
-  village.with_signed_village((people, _) => {
-    clerk = people.clerk
-    _ = people.record(county.sign("Main 3>lake", "Troy", :ahead, 40))
-    seen = clerk.get("/map").text_at("version")
-    for (junction, code) in [("store", "breaks_released_signs"), ("lake", "signs_off_map")] {
-      map = renamed(village.map(), junction, "new")
-      expect refusal(clerk.put("/map", with_version(map, seen))) == "409 {code}"
-      for wrong in ["", "stale"] {
-        expect refusal(clerk.put("/map", with_version(map, wrong))) == "409 stale_revision"
-      }
-    }
-
-    expect clerk.put("/map", with_version(village.map(), "").replace(`""`, "null")).status() == 400
-    expect clerk.get("/map").text_at("version") == seen
-  })
-}
-
-test "of two clerks who edit the same copy at once, just one is accepted" with scenarios {
-  village.with_village(people => {
-    clerks = [people.clerk, shop.appoint("carl", :clerk)]
-    seen = people.clerk.get("/map").text_at("version")
-    maps = [redrawn([], [village.lane]), redrawn([], [village.bent_mill])]
-    replies = simulate(only: [], () => {
-      tasks.map_index(2, i => clerks[i].put("/map", with_version(maps[i], seen)))
-    })
-
-    winner = if replies[0].status() == 204 { 0 } else { 1 }
-    expect replies[winner].status() == 204 and refusal(replies[1 - winner]) == "409 stale_revision"
-    expect people.current_map() == maps[winner]
-  })
-}
-
-test "the map keeps its version until it differs, and a bad map is refused before a stale one"
-    with scenarios {
-  with_lakeside(people => {
-    clerk = people.clerk
-    seen = clerk.get("/map").text_at("version")
-    var map = lakeside_map()
-    map.roads = Map.of(map.roads.keys().reversed(), name => (name, lakeside_map().roads[name]))
-    expect people.supply(map).status() == 204 and clerk.get("/map").text_at("version") == seen
-
-    same_mill = works_of([], [("Mill", map.roads["Mill"])])
-    for (new, works) in [(village.at_store, works_of([], [])), (village.at_church, same_mill)] {
-      placed = people.place_order([new])
-      expect people.plan(placed, works).status() == 200
-      expect shop.approve_share(people.elm, placed).status() == 200
-      expect people.release(placed).status() == 201 and clerk.get("/map").text_at("version") == seen
-    }
-
-    map.places["Nowhere"] = "x"
-    expect refusal(clerk.put("/map", with_version(map, "x"))) == "400 bad_map"
-  })
-}
-
-test "a map that's repeated with its idempotency key renews the version once" with scenarios {
-  with_lakeside(people => {
-    (clerk, keyed) = (people.clerk, people.clerk.with_header("idempotency-key", "longer"))
-    seen = clerk.get("/map").text_at("version")
-    var longer = lakeside_map()
-    longer.roads["Main 3"].miles = 1.25
-    expect keyed.put("/map", with_version(longer, seen)).status() == 204
-    renewed = clerk.get("/map").text_at("version")
-    expect renewed != seen
-
-    expect keyed.put("/map", with_version(longer, seen)).status() == 204
-    expect clerk.get("/map").text_at("version") == renewed
-    expect refusal(clerk.put("/map", with_version(longer, seen))) == "409 stale_revision"
-  })
-}
-
 test "a map that would lose a sign changes nothing, though it would carry and pass on others"
     with scenarios {
   with_lakeside(people => {

@@ -115,7 +115,6 @@ fn cancel(caller: Appointed, request: Request, order_id: Str) -> Response {
     state.require_open(order_id)
     _ = state.items.remove_range(:under(order_id))
     state.orders.remove(order_id)
-    state.turnovers.remove(order_id)
     http.empty(204)
   })
 }

@@ -1,10 +1,9 @@
 // How orders are shown to clients.
-import codec
 import json { Json }
-import sha256
 import ./order { Decision, Item, Order, Status }
 import ./sign { Sign }
 import ./state { State }
+import ./versions
 import ./works { Works }
 
 pub data DecisionView { township: Text, official: Text, at: Moment, reason: Text? }
@@ -72,21 +71,10 @@ pub fn OrderView.new(state: State, id: Str, order: Order) -> OrderView {
   OrderView {
     id,
     title,
-    version: version_of(items, state.turnovers_of(id)),
+    version: versions.of_order(state, id, items),
     released_at,
     awaiting: Set.of(undecided).keys(),
     items,
     works: order.shown_works(),
   }
-}
-
-// Stands for which items an order has, the revision of each, and whose it is to decide. Decisions
-// are left out, so that townships don't hold each other up. `turnovers` tells it from an earlier
-// time when the items were the same.
-fn version_of(items: [ItemView], turnovers: Int) -> Text {
-  proofs = items.map(item => (item.id, item.revision, item.township))
-
-  // An order that was stored before turnovers were counted keeps the version that it had.
-  hashed = if turnovers == 0 { json.encode(proofs) } else { json.encode((proofs, turnovers)) }
-  codec.hex(sha256.sha256(hashed))
 }

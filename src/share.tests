@@ -8,10 +8,9 @@ import ./road_map { Miles, RoadMap }
 import ./shop { People, Placed, approve_share, approve_version, refusal }
 import ./state { Official }
 import ./village {
-  at_church, at_store, bent_mill, lakeside_map, road_of, to_lakeside, with_lakeside, works_of,
+  at_church, at_store, bent_mill, lakeside_map, road_of, three_signs, to_lakeside, with_lakeside,
+  works_of,
 }
-
-fn three_signs(people: People) -> Placed { people.place_order([at_church, at_store, to_lakeside]) }
 
 // Lists who decided on each item, as in "ellen of Elm, nobody".
 fn deciders(reply: Reply) -> Text {
@@ -159,79 +158,6 @@ test "one call approves 200 signs" with scenarios {
     expect approve_share(people.elm, placed).json_at("awaiting") == "[]"
     released = people.release(placed)
     expect released.status() == 201 and released.int_at("make.size") == 200
-  })
-}
-
-test "nothing is approved if the order has changed since the official looked" with scenarios {
-  change = each("corrected", "added", "swapped", "works", "carried", "given")
-  with_lakeside(people => {
-    placed = three_signs(people)
-    seen = shop.version(people.elm, placed)
-    var map = lakeside_map()
-    match change {
-      "corrected" => {
-        corrected = county.sign("Main 2>store", "Millbrook", :left, 2.1)
-        _ = people.clerk.put(placed.items[1], json.encode(corrected))
-      }
-      "added" => _ = people.add_sign(placed, county.sign("Main 3>store", "Millbrook", :right, 2))
-      "swapped" => {
-        _ = people.clerk.delete(placed.items[0])
-        _ = people.add_sign(placed, county.sign("Main 1>church", "Lakeside", :ahead, 4))
-      }
-      "works" => _ = people.plan(placed, works_of([], [village.lane]))
-      "carried" => map.roads["High"] = map.roads.swap_remove("Main 2") else panic("it's on the map")
-      else => map.roads["Mill"] = road_of("Elm", "store n", "mill s", 2)
-    }
-
-    expect people.supply(map).status() == 204
-    changed = people.elm.get(placed.path)
-    refused = approve_version(people.elm, placed, seen)
-    expect refusal(refused) == "409 stale_revision"
-      and not refused.contains(changed.text_at("version"))
-    expect people.elm.get(placed.path).body == changed.body
-    expect approve_share(people.elm, placed).status() == 200
-  })
-}
-
-test "an earlier version stays stale when the change is undone" with scenarios {
-  with_lakeside(people => {
-    (elm, placed) = (people.elm, people.place_order([at_church, at_store]))
-    rejection = `{"revision":1,"reason":"Too near the church"}`
-    expect elm.post("{placed.items[0]}/rejection", rejection).status() == 200
-    first_look = shop.version(elm, placed)
-    var map = lakeside_map()
-    map.roads["Main 1"].township = "Oak"
-    expect people.supply(map).status() == 204
-    expect shop.approve(people.oak, placed.items[0]).status() == 200
-    expect people.supply(lakeside_map()).status() == 204
-    scenarios.kill()
-    scenarios.start([])
-    expect refusal(approve_version(elm, placed, first_look)) == "409 stale_revision"
-    expect people.statuses(placed) == "pending pending"
-
-    second_look = shop.version(elm, placed)
-    expect people.clerk.delete(people.add_sign(placed, to_lakeside)).status() == 204
-    expect refusal(approve_version(elm, placed, second_look)) == "409 stale_revision"
-
-    third_look = shop.version(elm, placed)
-    map = lakeside_map()
-    map.roads["Main 3"].miles = 1.25
-    expect people.supply(map).status() == 204
-    expect approve_version(elm, placed, third_look).status() == 200
-    expect people.statuses(placed) == "approved approved"
-  })
-}
-
-test "the call needs this order's version, and leaves other orders alone" with scenarios {
-  with_lakeside(people => {
-    (placed, twin) = (three_signs(people), three_signs(people))
-    expect people.elm.post("{placed.path}/approval", "\{}").status() == 400
-    for wrong in ["", shop.version(people.elm, twin)] {
-      expect refusal(approve_version(people.elm, placed, wrong)) == "409 stale_revision"
-    }
-
-    expect approve_share(people.elm, placed).status() == 200
-    expect people.statuses(twin) == "pending pending pending"
   })
 }
 

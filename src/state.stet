@@ -14,6 +14,7 @@ import ./names { Name }
 import ./order { Item, Order, Status }
 import ./road_map { Direction, Position, Road, RoadEnd, RoadMap }
 import ./sign { Sign }
+import ./versions
 import ./works { Works, no_works }
 
 // The administrator's role in server/members. It lets them appoint people, and nothing else.
@@ -46,11 +47,13 @@ pub type State {
   pub signs: store.Table<Text, Standing> = store.Table(),
   pub orders: store.Table<Text, Order> = store.Table(),
   pub items: store.Table<(Text, Text), Item> = store.Table(),  // by order id and item id
-  pub turnovers: store.Table<Text, Int> = store.Table(),  // by order id, from `count_turnovers`
-  pub map_version: Text = "first",  // `add_to_change` renews this
+
+  // Only versions.stet changes these two.
+  pub drops_and_handovers: store.Table<Text, Int> = store.Table(),  // a count, by order id
+  pub map_version: Text = "first",
 }
 
-pub State is store.Tables
+pub State is store.Tables { drops_and_handovers as "turnovers" }
 
 pub const database = saved_state.Database<State>.new()
 
@@ -58,43 +61,10 @@ pub fn State.road_map(self) -> RoadMap {
   RoadMap { roads: @roads.all().to_map(), places: @places.all().to_map() }
 }
 
-fn State.has_map_of(self, before: State) -> Bool {
-  @roads.all_changes(before.roads, (_, _, _) => false)
-    and @places.all_changes(before.places, (_, _, _) => false)
-}
-
 // Returns an order's items with their ids, oldest first.
 pub fn State.items_of(self, order_id: Str) -> List<(Text, Item)> {
   @items.all().under(order_id).to_list().map((((_, item_id), item)) => (item_id, item))
 }
-
-// An open order has a turnover when it loses an item, or a new map passes one to another township.
-// Only those changes can be undone without a trace, since ids are never reused and revisions only
-// rise. So with this count in it, an order's version never comes back.
-fn State.count_turnovers(edit self, before: State) {
-  var order_ids = Set<Text>()
-  _ = @items.all_changes(before.items, ((order_id, _), _, now) => {
-    if now is none { order_ids.add(order_id) }
-    true
-  })
-
-  if not @roads.all_changes(before.roads, (_, _, _) => false) {
-    order_ids.extend(@orders.all().keys().filter(order_id => @passes_item(before, order_id)))
-  }
-
-  for order_id in order_ids {
-    if @orders.has(order_id) { @turnovers.put(order_id, before.turnovers_of(order_id) + 1) }
-  }
-}
-
-fn State.passes_item(self, before: State, order_id: Str) -> Bool {
-  @orders.get(order_id)?.released_at is none
-    and before.items.all().under(order_id).values().any(item => {
-      @township_of(order_id, item) != before.township_of(order_id, item)
-    })
-}
-
-pub fn State.turnovers_of(self, order_id: Str) -> Int { @turnovers.get(order_id) else 0 }
 
 pub fn State.require_open(self, order_id: Str) {
   if error.found(@orders.get(order_id)).released_at is not none {

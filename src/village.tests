@@ -92,6 +92,10 @@ pub fn lakeside_map() -> RoadMap {
 // Oak decides on this one, and Elm on the other two.
 pub const to_lakeside: Sign = county.sign("Mill>store", "Lakeside", :left, 1)
 
+pub fn three_signs(people: People) -> Placed {
+  people.place_order([at_church, at_store, to_lakeside])
+}
+
 pub fn with_lakeside(scene: fn(People)) {
   shop.with_shop(people => {
     expect people.supply(lakeside_map()).status() == 204

@@ -4,10 +4,8 @@ part of state
 pub State is saved_state.Stored {
   keeps_members = true
 
-  // This also runs after every change, so no route can forget to renew a version.
   fn add_to_change(before: State, edit after: State, edit tx: Tx) {
-    if not after.has_map_of(before) { after.map_version = tx.new_id() }
-    after.count_turnovers(before)
+    versions.renew(before, edit after, edit tx)
   }
 
   // This runs after every change, whichever route made it. If a rule is broken, nothing is saved.
@@ -20,7 +18,7 @@ pub State is saved_state.Stored {
       signs,
       orders: _,
       items: _,
-      turnovers: _,
+      drops_and_handovers: _,
       map_version: _,
     } = after
 
@@ -114,7 +112,7 @@ pub State is saved_state.Stored {
       // The release was checked before `add_to_change` renewed the versions.
       proved require invariants.release_adds_no_problem(before, State {
         ..after,
-        turnovers: before.turnovers,
+        drops_and_handovers: before.drops_and_handovers,
         map_version: before.map_version,
       })
     }
