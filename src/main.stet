@@ -15,9 +15,9 @@
 // - Versions: versions.stet says when the map's and an order's change.
 // - The API: accounts.stet and each *_routes.stet have handlers, and access.stet says who may call
 //   them. order_views.stet and report.stet make their replies.
+// - Refusals: map_checks.stet refuses a bad map, and sign_checks.stet a change that harms the
+//   standing signs. refusals.stet turns each failure into a reply.
 import cores
-import error
-import json
 import settings
 import system
 import server/auth
@@ -29,6 +29,7 @@ import ./accounts
 import ./approval_routes
 import ./map_routes
 import ./order_routes
+import ./refusals
 import ./release_routes
 import ./sign_routes
 import ./state { admin_role, database }
@@ -53,17 +54,6 @@ fn sign_in(request: http.SignInRequest) -> auth.SignIn<Text> {
   members.identify_caller(request, database.members())
 }
 
-// An error's own message is logged, so `works_outdated` names its junction in a sentence. Some of
-// the library's errors have one too, but it answers those in its own way.
-fn errors(request: http.Request, failure: error.Error) -> http.Response {
-  ("works_outdated", some((sentence, values))) =
-    (failure.client_code(), failure.sentence()) else return http.coded_errors(request, failure)
-  var message = sentence
-  for (name, value) in values { message = message.replace("\{{name}}", value) }
-  body = json.object().put("error", failure.client_code()).put("message", message).finish()
-  http.json(failure.status, body)
-}
-
 fn main() {
   system.private_file_modes()  // so that this machine's other users can't read what it saves
   host = settings.host("HOST") else "127.0.0.1"
@@ -75,7 +65,15 @@ fn main() {
   with saved_state.Store = database.open() {
     members.add_admin_from_env("ADMIN_NAME", "ADMIN_PASSWORD", database, admin_role)
     cores.each(config.core_count(port), _ => {
-      http.serve(host, port, http_config, sign_in, errors, add_routes, store: database.upkeep())
+      http.serve(
+        host,
+        port,
+        http_config,
+        sign_in,
+        refusals.respond,
+        add_routes,
+        store: database.upkeep(),
+      )
     })
   }
 }

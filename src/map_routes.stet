@@ -6,8 +6,8 @@ import server/verbs { Verbs }
 import ./access { Appointed }
 import ./map_checks
 import ./names { Name }
-import ./report
 import ./road_map { Road, RoadMap }
+import ./sign_checks
 import ./state { database }
 
 pub fn add_routes(edit router: http.Router<Text>) {
@@ -40,8 +40,8 @@ fn supply(caller: Appointed, request: Request, sent: MapCopy) -> Response {
 
     before = copy state
     state.replace_map(map)
-    lost = state.signs_taken_off(before)
-    response = if lost.is_empty() { http.empty(204) } else { report.signs_off_map(lost) }
-    report.unless_trips_break(state, response)
+    sign_checks.require_unbroken_trips(state)
+    sign_checks.require_none_taken_off(before, state)
+    http.empty(204)
   })
 }

@@ -141,6 +141,8 @@ test "a map that would lose a sign changes nothing, though it would carry and pa
     changed.places = lakeside_map().places
     refused = people.supply(changed)
     expect refusal(refused) == "409 signs_off_map"
+    expect refused.text_at("message")
+      == "These signs would be off the map. Release their removal, or delete their records."
     expect refused.json_at("signs") == json.encode([troy])
     expect paths.map(path => people.clerk.get(path).body) == shown
     kill()
@@ -161,6 +163,8 @@ test "a released sign that would be off the map is a broken trip, and isn't list
     expect refusal(refused) == "409 breaks_released_signs" and refused.int_at("problem_count") == 1
     expect (refused.text_at("problems.0.sign"), refused.text_at("problems.0.fault"))
       == (id, "off_map")
+    expect refused.text_at("message")
+      == "Released signs would lead drivers astray. Release an order that changes them first."
     expect not refused.body.contains(`"signs":`)
   })
 }

@@ -1,11 +1,9 @@
 // How problems are shown to clients.
-import format
 import json { Json }
 import server/http
 import ./advice { NeededSign }
 import ./audit { Fault, Layout, Problem }
 import ./road_map { Miles, Position }
-import ./state { State }
 
 const page_size = 50
 
@@ -30,36 +28,6 @@ pub Report is Json
 pub fn Report.new(layout: Layout, problems: [Problem], skip: Size = 0) -> Report {
   page = problems[min(skip, problems.size)..].first_items(page_size)
   Report { problem_count: problems.size, problems: page.map(problem => view(layout, problem)) }
-}
-
-data Refusal is Json { error: Text, message: Text, report: format.Flat<Report> }
-
-// Returns `response`, unless the change that made `state` has broken a released sign's trip. Then
-// it returns a 409 that says how, which undoes the change.
-pub fn unless_trips_break(state: State, take response: http.Response) -> http.Response {
-  problems = state.broken_trips()
-  if problems.is_empty() { return response }
-
-  refusal = Refusal {
-    error: "breaks_released_signs",
-    message: "Released signs would lead drivers astray. Release an order that changes them first.",
-    report: format.Flat(Report(state.layout(), problems)),
-  }
-
-  http.json(409, json.encode(refusal))
-}
-
-data OffMap is Json { error: Text, message: Text, signs: List<Text> }
-
-// The 409 for a map that would lose the standing signs that have these ids.
-pub fn signs_off_map(take signs: List<Text>) -> http.Response {
-  refusal = OffMap {
-    error: "signs_off_map",
-    message: "These signs would be off the map. Release their removal, or delete their records.",
-    signs,
-  }
-
-  http.json(409, json.encode(refusal))
 }
 
 fn view(layout: Layout, problem: Problem) -> ProblemView {

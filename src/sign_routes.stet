@@ -7,6 +7,7 @@ import ./access { Appointed }
 import ./paging { Paging }
 import ./report { Report, Skip }
 import ./sign { Sign }
+import ./sign_checks
 import ./state { database, Standing }
 
 pub fn add_routes(edit router: http.Router<Text>) {
@@ -45,7 +46,8 @@ fn record(caller: Appointed, request: Request, sign: Sign) -> Response {
     state.require_on_map(sign.position)
     id = tx.new_id()
     state.signs.insert(id, Standing { sign })
-    report.unless_trips_break(state, Created(SignView { id, sign }).respond())
+    sign_checks.require_unbroken_trips(state)
+    Created(SignView { id, sign }).respond()
   })
 }
 
@@ -58,6 +60,7 @@ fn forget(caller: Appointed, request: Request, id: Str) -> Response {
     }
 
     state.signs.remove(id)
-    report.unless_trips_break(state, http.empty(204))
+    sign_checks.require_unbroken_trips(state)
+    http.empty(204)
   })
 }

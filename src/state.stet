@@ -12,6 +12,7 @@ import ./invariants
 import ./map_checks
 import ./names { Name }
 import ./order { Item, Order, Status }
+import ./refusals
 import ./road_map { Direction, Position, Road, RoadEnd, RoadMap }
 import ./sign { Sign }
 import ./versions

@@ -54,9 +54,9 @@ fn outdated() -> error.Error {
 }
 
 fn outdated_by(junction: Name, was_on_map: Bool) -> error.Error {
-  error.with_sentence(
+  moved = if was_on_map { "left" } else { "come onto" }
+  refusals.with_message(
     outdated(),
-    `The junction {junction} has {moved} the map. Look at the order's works, and save them again.`,
-    [("moved", if was_on_map { "left" } else { "come onto" }), ("junction", junction)],
+    "The junction {junction} has {moved} the map. Look at the order's works, and save them again.",
   )
 }
