@@ -301,32 +301,35 @@ pub fn release_is_whole(before: State, after: State) -> Bool {
   })
 }
 
-// Rule 10 of NOTES.md. Saving works leaves the map alone, and notes what it has of their roads,
-// places and junctions. A release does just those works, and only while it's still as was noted.
+// Rule 10 of NOTES.md. Saving works leaves the map alone, and notes their baseline. A release does
+// just those works, and only while the map is still at that baseline.
 pub fn works_wait_for_release(before: State, after: State) -> Bool {
   after.orders.all_changes(before.orders, (_, was, now) => {
     order = now else return true
     if order.released_at is none {
-      return has_same_layout(before, after) and is_on_site(before, order) and notes_junctions(order)
+      return has_same_layout(before, after)
+        and is_at_baseline(before, order)
+        and notes_junctions(order)
     }
 
     was is some(earlier)
       and order.works == earlier.works
-      and is_on_site(before, earlier)
+      and is_at_baseline(before, earlier)
       and does_works(before, after, earlier.works.value)
   })
 }
 
-fn is_on_site(state: State, order: Order) -> Bool {
-  Order { works, site, junctions, .. } = order
-  works.roads.all((name, _) => state.roads.get(name) == site.roads.get(name))
-    and works.close.all(name => state.roads.get(name) == site.roads.get(name))
-    and works.places.all((place, _) => state.places.get(place) == site.places.get(place))
-    and junctions.all((junction, was_on_map) => state.has_junction(junction) == was_on_map)
+fn is_at_baseline(state: State, order: Order) -> Bool {
+  Order { works, baseline, .. } = order
+  works.roads.all((name, _) => state.roads.get(name) == baseline.roads.get(name))
+    and works.close.all(name => state.roads.get(name) == baseline.roads.get(name))
+    and works.places.all((place, _) => state.places.get(place) == baseline.places.get(place))
+    and baseline.junctions.all((junction, was_on_map) => state.has_junction(junction) == was_on_map)
 }
 
 fn notes_junctions(order: Order) -> Bool {
-  Order { works, junctions, .. } = order
+  works = order.works
+  junctions = order.baseline.junctions
   works.roads.all(
     (_, road) => junctions.has(road.from.junction) and junctions.has(road.to.junction)
   ) and works.places.all((_, junction) => junctions.has(junction))

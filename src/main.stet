@@ -7,7 +7,7 @@
 // - Its spec: driving.stet says what a good sign is, and proofs/ has the lemmas which show that the
 //   check agrees with it.
 // - The data: state.stet has the tables, order.stet an order and its items, and works.stet the
-//   changes that an order makes to the map.
+//   changes that an order makes to the map, with their baseline.
 // - Changes to it, in state/: planned_map.stet finds roads under an order's works, carrying.stet
 //   takes signs to a new map, saved_works.stet saves works and finds them outdated,
 //   replacements.stet revises removals, checking.stet runs the check, and release.stet releases an

@@ -1,20 +1,18 @@
 // An order, and its items. Each item is a sign to make or an old one to remove.
 import error
+import server/store
 import ./names { Name }
 import ./road_map { RoadMap }
 import ./sign { Sign }
-import ./works { Works }
+import ./works { Baseline, Works }
 
-// `site` is what the map had of the works' roads and places when they were last saved, and
-// `junctions` is whether it had each of their junctions. That's empty for works that were saved
-// before it was kept. These can be as large as a map, so they're frozen, and reading an order
+// The works and their baseline can be as large as a map, so they're frozen, and reading an order
 // doesn't copy them.
 pub data Order {
   title: Name,
   released_at: Moment? = none,
   works: Frozen<Works> = Frozen.of(Works {}),
-  site: Frozen<RoadMap> = Frozen.of(RoadMap { roads: Map(), places: Map() }),
-  junctions: Frozen<Map<Name, Bool>> = Frozen.of(Map()),
+  baseline: Frozen<Baseline> = Frozen.of(Baseline {}),
 }
 
 pub fn Order.shown_works(self) -> Works? {
@@ -75,4 +73,34 @@ pub fn Item.decide(edit self, seen: Int, decision: Decision) {
   }
 
   @decision = decision
+}
+
+// An order as earlier builds stored it, with its baseline in two fields.
+data OrderV1 {
+  title: Name,
+  released_at: Moment? = none,
+  works: Frozen<Works> = Frozen.of(Works {}),
+  site: Frozen<RoadMap> = Frozen.of(RoadMap { roads: Map(), places: Map() }),
+  junctions: Frozen<Map<Name, Bool>> = Frozen.of(Map()),
+}
+
+pub OrderV1 is store.Row
+
+pub Order is store.Row {
+  version = 2
+
+  fn upgrade(take old: OrderV1) -> Order {
+    baseline = Baseline {
+      roads: old.site.roads,
+      places: old.site.places,
+      junctions: old.junctions.value,
+    }
+
+    Order {
+      title: old.title,
+      released_at: old.released_at,
+      works: old.works,
+      baseline: Frozen.of(baseline),
+    }
+  }
 }

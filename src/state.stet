@@ -16,7 +16,7 @@ import ./refusals
 import ./road_map { Direction, Position, Road, RoadEnd, RoadMap }
 import ./sign { Sign }
 import ./versions
-import ./works { Works, no_works }
+import ./works { Baseline, Works, no_works }
 
 // The administrator's role in server/members. It lets them appoint people, and nothing else.
 pub const admin_role = 1

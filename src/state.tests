@@ -380,11 +380,10 @@ fn resurvey(township: Name, miles: Distance) -> Works {
 
 // Saves the order's works, and changes no item.
 fn set_works(edit state: State, works: Works) {
-  (site, junctions) = (works.site_on(state.road_map()), state.junctions_on_map(works))
+  baseline = state.baseline_for(works, state.road_map())
   expect state.orders.update("o", placed => {
     placed.works = Frozen.of(works)
-    placed.site = Frozen.of(site)
-    placed.junctions = Frozen.of(junctions)
+    placed.baseline = Frozen.of(baseline)
   })
 }
 
@@ -542,6 +541,12 @@ fn extension() -> Works {
   }
 }
 
+fn set_junctions(edit state: State, junctions: Map<Name, Bool>) {
+  expect state.orders.update("o", placed => {
+    placed.baseline = Frozen.of(Baseline { ..placed.baseline.value, junctions })
+  })
+}
+
 test "saving works notes each of their junctions, as the map has it" {
   var before = staffed()
   before.orders.put("o", Order { title: "Works" })
@@ -550,7 +555,7 @@ test "saving works notes each of their junctions, as the map has it" {
   if is_left_out { _ = noted.swap_remove(junction) } else { noted[junction] = not noted[junction] }
   expect broken_rule(before, "cleo", state => {
     set_works(edit state, extension())
-    expect state.orders.update("o", placed => placed.junctions = Frozen.of(noted))
+    set_junctions(edit state, noted)
   }) == works_rule
 }
 
@@ -570,7 +575,7 @@ test "works aren't released once a junction of theirs has left the map or come o
 test "works that were stored without their junctions can still be released" {
   var before = with_approved_order()
   set_works(edit before, extension())
-  expect before.orders.update("o", placed => placed.junctions = Frozen.of(Map()))
+  set_junctions(edit before, Map())
   expect broken_rule(before, "cleo", state => state.release("o", Moment.epoch())) is none
 }
 

@@ -14,6 +14,16 @@ pub Works is Json
 
 pub const no_works = Works {}
 
+// What the map had of the roads, places and junctions that some works name, when they were last
+// saved. They're outdated while it differs.
+pub data Baseline {
+  roads: Map<Name, Road> = Map(),
+  places: Map<Name, Name> = Map(),
+
+  // Whether each was on the map. This is empty for works that were saved before it was kept.
+  junctions: Map<Name, Bool> = Map(),
+}
+
 pub fn Works.is_empty(self) -> Bool {
   @roads.is_empty() and @places.is_empty() and @close.is_empty()
 }
@@ -70,7 +80,7 @@ pub fn Works.done_on(self, take map: RoadMap) -> RoadMap {
 }
 
 // Returns the roads and places of `map` that the works name.
-pub fn Works.site_on(self, map: RoadMap) -> RoadMap {
+pub fn Works.named_in(self, map: RoadMap) -> RoadMap {
   claim every name: Name {
     not @names_road(name) or result.roads.get(name) == map.roads.get(name)
   }

@@ -62,16 +62,14 @@ spec fn State.follows_works(
     and @keeps_sign(earlier.sign, @side_of(earlier.sign.position, earlier_works), works, item.sign)
 }
 
-// Whether the map has the works' roads, places and junctions just as the order noted them.
-spec fn State.matches_site(self, order: Order) -> Bool {
+// Whether the map has the works' roads, places and junctions just as their baseline does.
+spec fn State.matches_baseline(self, works: Works, baseline: Baseline) -> Bool {
   (every name: Name {
-    not order.works.names_road(name) or @roads.row(name) == order.site.roads.get(name)
+    not works.names_road(name) or @roads.row(name) == baseline.roads.get(name)
   })
-    and (every junction, was_on_map in order.junctions.value {
-      @has_junction(junction) == was_on_map
-    })
+    and (every junction, was_on_map in baseline.junctions { @has_junction(junction) == was_on_map })
     and every place: Name {
-      not order.works.places.has(place) or @places.row(place) == order.site.places.get(place)
+      not works.places.has(place) or @places.row(place) == baseline.places.get(place)
     }
 }
 

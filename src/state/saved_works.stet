@@ -7,12 +7,17 @@ pub fn State.save_works(edit self, order_id: Str, works: Works) {
   map_checks.require_good_works(works, map)
   earlier = error.found(@orders.get(order_id)).works
   if works != earlier.value { @revise_for_works(order_id, earlier.value, works) }
-  junctions = @junctions_on_map(works)
+  baseline = Frozen.of(@baseline_for(works, map))
   _ = @orders.update(order_id, order => {
     order.works = Frozen.of(works)
-    order.site = Frozen.of(works.site_on(map))
-    order.junctions = Frozen.of(junctions)
+    order.baseline = baseline
   })
+}
+
+// `map` is this state's, which the caller already has.
+inline fn State.baseline_for(self, works: Works, map: RoadMap) -> Baseline {
+  RoadMap { roads, places } = works.named_in(map)
+  Baseline { roads, places, junctions: @junctions_on_map(works) }
 }
 
 fn State.junctions_on_map(self, works: Works) -> Map<Name, Bool> {
@@ -31,32 +36,57 @@ fn State.junctions_on_map(self, works: Works) -> Map<Name, Bool> {
 pub fn State.require_current_works(self, order_id: Str) {
   claim if succeeds {
     @orders.row(order_id) is some(order)
-      and @matches_site(order)
+      and @matches_baseline(order.works.value, order.baseline.value)
       and every name in order.works.close { not order.works.roads.has(name) }
   }
 
-  Order { works, site, junctions, .. } = error.found(@orders.get(order_id))
-  for junction, was_on_map in junctions.value {
-    if @has_junction(junction) != was_on_map { fail outdated_by(junction, was_on_map) }
-  }
-
+  Order { works, baseline, .. } = error.found(@orders.get(order_id))
+  if @change_since(works.value, baseline.value) is some(change) { fail outdated(change) }
   if works.is_empty() { return }
-  map = @road_map()
-  if works.site_on(map) != site.value { fail outdated() }
-  map_checks.require_good_works(works.value, map) catch _ { fail outdated() }
+  map_checks.require_good_works(works.value, @road_map()) catch _ { fail outdated(:other) }
 }
 
-fn outdated() -> error.Error {
-  error.conflict(
+type MapChange = junction_left(Name) | junction_came(Name) | other
+
+// Returns a way in which the map differs from the works' baseline. A junction comes first, since
+// the refusal names it.
+fn State.change_since(self, works: Works, baseline: Baseline) -> MapChange? {
+  claim result is not none or @matches_baseline(works, baseline)
+
+  for junction, was_on_map in baseline.junctions {
+    if @has_junction(junction) == was_on_map { continue }
+    return if was_on_map { :junction_left(junction) } else { :junction_came(junction) }
+  }
+
+  for name, _ in works.roads {
+    if @roads.get(name) != baseline.roads.get(name) { return :other }
+  }
+
+  for name in works.close {
+    if @roads.get(name) != baseline.roads.get(name) { return :other }
+  }
+
+  for place, _ in works.places {
+    if @places.get(place) != baseline.places.get(place) { return :other }
+  }
+
+  none
+}
+
+fn outdated(change: MapChange) -> error.Error {
+  failure = error.conflict(
     "The map has changed under the order's works. Look at them, and save them again.",
     code: "works_outdated",
   )
-}
 
-fn outdated_by(junction: Name, was_on_map: Bool) -> error.Error {
-  moved = if was_on_map { "left" } else { "come onto" }
+  moved = match change {
+    :junction_left(junction) => "{junction} has left"
+    :junction_came(junction) => "{junction} has come onto"
+    :other => return failure
+  }
+
   refusals.with_message(
-    outdated(),
-    "The junction {junction} has {moved} the map. Look at the order's works, and save them again.",
+    failure,
+    "The junction {moved} the map. Look at the order's works, and save them again.",
   )
 }
