@@ -1,14 +1,14 @@
 import tasks
 import server/scenarios
 import ./county { first_turn, second_turn }
-import ./shop { with_shop }
+import ./shop { refusal, with_shop }
 
 test "each township approves the signs on its own roads, and nobody else can" with scenarios {
   with_shop(people => {
     placed = people.place_order([first_turn, second_turn])
     expect people.clerk.get(placed.path).json_at("awaiting") == `["Elm","Oak"]`
-    expect shop.approve(people.oak, placed.items[0]).text_at("error") == "other_township"
-    expect shop.approve(people.clerk, placed.items[0]).text_at("error") == "not_an_official"
+    expect refusal(shop.approve(people.oak, placed.items[0])) == "403 other_township"
+    expect refusal(shop.approve(people.clerk, placed.items[0])) == "403 not_an_official"
     expect shop.approve(people.elm, placed.items[0]).text_at("decision.official") == "ellen"
     expect people.statuses(placed) == "approved pending"
     expect people.elm.get("/orders?awaiting=Elm").int_at("orders.size") == 0
@@ -19,8 +19,8 @@ test "each township approves the signs on its own roads, and nobody else can" wi
 test "nothing is approved while the order has a problem, though it can be rejected" with scenarios {
   with_shop(people => {
     item = people.place_order([first_turn]).items[0]
-    expect shop.approve(people.elm, item).text_at("error") == "has_problems"
-    rejected = people.elm.post("{item}/rejection", `{"revision":1,"reason":"Sign the turn at e."}`)
+    expect refusal(shop.approve(people.elm, item)) == "409 has_problems"
+    rejected = shop.reject(people.elm, item, reason: "Sign the turn at e.")
     expect rejected.text_at("decision.reason") == "Sign the turn at e."
   })
 }
@@ -28,7 +28,7 @@ test "nothing is approved while the order has a problem, though it can be reject
 test "a township can change its mind" with scenarios {
   with_shop(people => {
     placed = people.approved_order()
-    _ = people.elm.post("{placed.items[0]}/rejection", `{"revision":1,"reason":"It's gravel."}`)
+    _ = shop.reject(people.elm, placed.items[0])
     expect people.statuses(placed) == "rejected approved"
     expect shop.approve(people.elm, placed.items[0]).text_at("status") == "approved"
   })
@@ -49,7 +49,7 @@ test "changing the text, arrow or position cancels that sign's approval for good
     expect people.clerk.put(item, json.encode(first_turn)).text_at("status") == "approved"
     expect people.clerk.put(item, json.encode(changed)).text_at("status") == "pending"
     expect people.clerk.put(item, json.encode(first_turn)).int_at("revision") == 3
-    expect shop.approve(people.elm, item, revision: 1).text_at("error") == "stale_revision"
+    expect refusal(shop.approve(people.elm, item, revision: 1)) == "409 stale_revision"
     expect people.statuses(placed) == "pending approved"
     expect shop.approve(people.elm, item, revision: 3).status() == 200
   })
@@ -89,13 +89,12 @@ test "a map that puts a sign on another side of its junction cancels its approva
     var renamed = county.map()
     renamed.roads["ab"] = county.map().roads["bd"]
     renamed.roads["bd"] = county.map().roads["ab"]
-    expect people.clerk.put("/map", json.encode(renamed)).status() == 204
+    expect people.supply(renamed).status() == 204
     expect people.faults(placed) == ""
 
     expect people.release(placed).status() == 409
     expect people.statuses(placed) == "pending approved"
-    expect shop.approve(people.elm, placed.items[0], revision: 1).text_at("error")
-      == "stale_revision"
+    expect refusal(shop.approve(people.elm, placed.items[0], revision: 1)) == "409 stale_revision"
     expect shop.approve(people.elm, placed.items[0], revision: 2).status() == 200
     expect people.release(placed).status() == 201
   })
@@ -110,7 +109,7 @@ test "a new map leaves the decisions on signs that stay where they are" with sce
     redrawn.roads["ax"] = county.road("a", "x", :e, 0.5).1
     redrawn.roads["ab"] = county.road("x", "b", :e, 0.5).1
     redrawn.roads["de"] = county.road("e", "d", :w, 3).1
-    expect people.clerk.put("/map", json.encode(redrawn)).status() == 204
+    expect people.supply(redrawn).status() == 204
     expect people.release(placed).status() == 201
   })
 }
@@ -120,9 +119,9 @@ test "a sign that leaves the map and comes back has to be approved again" with s
     placed = people.approved_order()
     var closed = county.map()
     _ = closed.roads.swap_remove("de")
-    expect people.clerk.put("/map", json.encode(closed)).status() == 204
+    expect people.supply(closed).status() == 204
     expect people.statuses(placed) == "approved obsolete"
-    expect people.clerk.put("/map", json.encode(county.map())).status() == 204
+    expect people.supply(county.map()).status() == 204
     expect people.statuses(placed) == "approved pending"
   })
 }
@@ -137,7 +136,7 @@ test "a released order stays as it was when its road is surveyed again" with sce
     var resurveyed = county.map()
     edit road = resurveyed.roads.get("bd") else panic("it's in the county")
     road.to.leaves = :sw
-    expect people.clerk.put("/map", json.encode(resurveyed)).status() == 204
+    expect people.supply(resurveyed).status() == 204
     expect people.clerk.get(placed.path).body == released
   })
 }

@@ -1,7 +1,7 @@
 // What happens to the signs when a new map gives their roads other names.
 import server/scenarios
 import ./county
-import ./shop { approve }
+import ./shop { refusal }
 import ./state { Standing, State }
 import ./village { high, redrawn, road_of, with_signed_village, with_village }
 
@@ -35,19 +35,16 @@ test "a road that's split keeps its signs, and the released order keeps its name
 test "a carried item has to be approved again, and a refused map carries nothing" with scenarios {
   with_signed_village((people, signed) => {
     corrected = county.sign("Main 2>store", "Millbrook", :left, 2.25)
-    placed = people.place_order([corrected], [signed.at_store])
-    for item in placed.items { expect approve(people.elm, item).status() == 200 }
+    placed = people.approved_by(people.elm, [corrected], [signed.at_store])
 
     refused =
       people.supply(redrawn(["Main 2"], [("High", road_of("Elm", "church e", "store sw", 3))]))
-    expect refused.status() == 409 and refused.text_at("error") == "breaks_released_signs"
+    expect refusal(refused) == "409 breaks_released_signs"
     expect people.items(placed) == "Main 2>store approved 1, Main 2>store approved 1"
 
     expect people.supply(redrawn(["Main 2"], [high])).status() == 204
     expect people.items(placed) == "High>store pending 2, High>store pending 2"
-    for item in placed.items {
-      expect approve(people.elm, item, revision: 2).status() == 200
-    }
+    shop.approve_each(people.elm, placed, revision: 2)
 
     expect people.release(placed).status() == 201
   })

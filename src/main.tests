@@ -6,7 +6,7 @@ import server/scenarios
 import server/two_worlds
 import ./county { first_turn, second_turn }
 import ./road_map { Arrow, Direction }
-import ./shop { People, with_server }
+import ./shop { People, reject, with_server }
 import ./state { Official }
 import ./works { Works }
 
@@ -19,18 +19,16 @@ fn set_up(name: Str) -> Customer {
   }
 
   clerk = people.clerk
-  expect clerk.put("/map", json.encode(county.map())).status() == 204
+  expect people.supply(county.map()).status() == 204
   expect clerk.put("/map", clerk.get("/map").body).status() == 204
   worn = people.record(county.sign("de>e", "Fenwick", :ahead, 2))
-  removal = people.place_order([], [worn])
-  expect shop.approve(people.oak, removal.items[0]).status() == 200
-  expect people.release(removal).status() == 201
+  expect people.release(people.approved_by(people.oak, [], [worn])).status() == 201
 
   mistaken = people.record(county.sign("bc>b", "Ashby", :ahead, 1))
   draft = people.place_order([second_turn])
-  _ = clerk.post("{draft.path}/items", json.object().put("make", first_turn).finish())
+  _ = people.add_sign(draft, first_turn)
   _ = clerk.put(draft.items[0], json.encode(county.sign("de>e", "Millbrook", :left, 1.25)))
-  _ = people.oak.post("{draft.items[0]}/rejection", `{"revision":2,"reason":"Say 1."}`)
+  _ = reject(people.oak, draft.items[0], revision: 2)
   star = Works {
     roads: Map.of(Direction.all, way => county.road("hub", "to {way.name}", way, 1)),
     places: Map.of_pairs([("Newton", "hub"), ("Norton", "to n")]),

@@ -1,5 +1,5 @@
 import tasks
-import server/scenarios { kill, start }
+import server/scenarios
 import ./county
 import ./shop { refusal, with_shop }
 import ./village { lakeside_map, redrawn, renamed, road_of, with_lakeside, works_of }
@@ -11,10 +11,9 @@ test "a new map replaces the old one, and survives a crash" with scenarios {
     var smaller = county.map()
     _ = smaller.roads.swap_remove("ef")
     _ = smaller.places.swap_remove("Fenwick")
-    expect people.clerk.put("/map", json.encode(smaller)).status() == 204
-    kill()
-    start([])
-    expect json.decode<RoadMap>(people.elm.get("/map").body) == smaller
+    expect people.supply(smaller).status() == 204
+    shop.restart()
+    expect people.current_map() == smaller
   })
 }
 
@@ -22,8 +21,8 @@ test "a bad map is refused, with the part that's wrong" with scenarios {
   with_shop(people => {
     var map = county.map()
     map.places["Nowhere"] = "x"
-    refusal = people.clerk.put("/map", json.encode(map))
-    expect refusal.status() == 400 and refusal.text_at("field") == "places.Nowhere"
+    refused = people.supply(map)
+    expect refusal(refused) == "400 bad_map" and refused.text_at("field") == "places.Nowhere"
 
     for miles in ["0", "-1", "2.505", "10000"] {
       body = json.encode(county.map()).replace("2.50", miles)
@@ -34,8 +33,8 @@ test "a bad map is refused, with the part that's wrong" with scenarios {
 
 test "only a clerk supplies the map, and only appointed people see it" with scenarios {
   with_shop(people => {
-    expect people.elm.put("/map", json.encode(county.map())).text_at("error") == "not_a_clerk"
-    expect shop.sign_up("stranger").get("/map").text_at("error") == "not_appointed"
+    expect refusal(people.elm.put("/map", json.encode(county.map()))) == "403 not_a_clerk"
+    expect refusal(shop.sign_up("stranger").get("/map")) == "403 not_appointed"
   })
 }
 
@@ -44,14 +43,13 @@ test "a road can be closed only once the released signs go another way" with sce
     first = people.release(people.approved_order()).text_at("make.0.id")
     var closed = county.map()
     _ = closed.roads.swap_remove("bd")
-    expect people.clerk.put("/map", json.encode(closed)).text_at("problems.0.fault") == "no_road"
-    expect json.decode<RoadMap>(people.elm.get("/map").body) == county.map()
+    expect people.supply(closed).text_at("problems.0.fault") == "no_road"
+    expect people.current_map() == county.map()
 
     by_c = [county.sign("ab>b", "Millbrook", :ahead, 7), county.sign("bc>c", "Millbrook", :left, 4)]
-    detour = people.place_order(by_c, [first])
-    for item in detour.items { expect shop.approve(people.elm, item).status() == 200 }
+    detour = people.approved_by(people.elm, by_c, [first])
     expect people.release(detour).status() == 201
-    expect people.clerk.put("/map", json.encode(closed)).status() == 204
+    expect people.supply(closed).status() == 204
   })
 }
 
@@ -60,7 +58,7 @@ test "a road can be measured again, and a mileage that's then wrong is listed" w
     expect people.release(people.approved_order()).status() == 201
     var longer = county.map()
     longer.roads["bd"] = county.road("b", "d", :n, 4).1
-    expect people.clerk.put("/map", json.encode(longer)).status() == 204
+    expect people.supply(longer).status() == 204
     expect people.clerk.get("/problems").json_at("problems.0.actual_miles") == "8.00"
   })
 }
@@ -145,8 +143,7 @@ test "a map that would lose a sign changes nothing, though it would carry and pa
       == "These signs would be off the map. Release their removal, or delete their records."
     expect refused.json_at("signs") == json.encode([troy])
     expect paths.map(path => people.clerk.get(path).body) == shown
-    kill()
-    start([])
+    shop.restart()
     expect paths.map(path => people.clerk.get(path).body) == shown
     expect people.release(placed).status() == 201
   })

@@ -3,12 +3,10 @@
 // - One has works that add the lane. It was given the signs at the church, at the store and to
 //   Lakeside, and then the last of those was dropped.
 // - The other only makes the sign to Lakeside.
-import json
 import server/scenarios
 import ./main
 import ./shop { Placed, approve_version, refusal, version }
 import ./village { lakeside_map, lane, works_of }
-import ./works { Works }
 
 const saved: [(Str, [u8])] = embed "old_data/"
 
@@ -30,8 +28,7 @@ test "data from an earlier build opens with the same versions, and its works can
     people = shop.appoint_people()
     shown = people.clerk.get("/map")
     expect people.current_map() == lakeside_map() and shown.text_at("version") == map_version
-    expect json.decode<Works>(people.clerk.get(with_lane.path).json_at("works"))
-      == works_of([], [lane])
+    expect people.view(with_lane).works == works_of([], [lane])
     expect people.items(with_lane) == "Main 1>church pending 1, Main 2>store pending 1"
     expect people.items(without_works) == "Mill>store pending 1"
     expect version(people.elm, with_lane) == after_the_drop

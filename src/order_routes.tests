@@ -1,6 +1,6 @@
 import server/scenarios
 import ./county { first_turn, second_turn }
-import ./shop { order_body, with_shop }
+import ./shop { order_body, refusal, with_shop }
 
 test "a clerk takes an order, corrects it and cancels it" with scenarios {
   with_shop(people => {
@@ -11,7 +11,7 @@ test "a clerk takes an order, corrects it and cancels it" with scenarios {
 
     moved = clerk.put(placed.items[0], json.encode(second_turn))
     expect moved.int_at("revision") == 2 and moved.text_at("township") == "Oak"
-    expect clerk.post("{placed.path}/items", json.encode(NewItem.make(first_turn))).status() == 201
+    expect people.try_add_sign(placed, first_turn).status() == 201
     expect clerk.delete(placed.items[0]).status() == 204
     expect clerk.get("/orders").json_at("orders.0.items.0.sign") == json.encode(first_turn)
 
@@ -31,10 +31,10 @@ test "a removal names a standing sign, once, and can't be corrected" with scenar
   with_shop(people => {
     clerk = people.clerk
     worn = people.record(first_turn)
-    expect clerk.post("/orders", order_body([], ["nothing"])).text_at("error") == "unknown_sign"
-    expect clerk.post("/orders", order_body([], [worn, worn])).text_at("error") == "removed_twice"
+    expect refusal(clerk.post("/orders", order_body([], ["nothing"]))) == "400 unknown_sign"
+    expect refusal(clerk.post("/orders", order_body([], [worn, worn]))) == "409 removed_twice"
     placed = people.place_order([], [worn])
-    expect clerk.put(placed.items[0], json.encode(second_turn)).text_at("error") == "is_removal"
+    expect refusal(clerk.put(placed.items[0], json.encode(second_turn))) == "409 is_removal"
   })
 }
 
@@ -42,9 +42,9 @@ test "nothing is kept of an order that's off the map or too long" with scenarios
   with_shop(people => {
     clerk = people.clerk
     astray = county.sign("ab>c", "Millbrook", :left, 6)
-    expect clerk.post("/orders", order_body([first_turn, astray])).text_at("error") == "off_map"
-    expect clerk.post("/orders", order_body(List.filled(201, first_turn))).text_at("error")
-      == "order_full"
+    expect refusal(clerk.post("/orders", order_body([first_turn, astray]))) == "400 off_map"
+    expect refusal(clerk.post("/orders", order_body(List.filled(201, first_turn))))
+      == "409 order_full"
     expect clerk.get("/orders").int_at("orders.size") == 0
   })
 }

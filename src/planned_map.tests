@@ -2,7 +2,7 @@
 import json
 import server/scenarios
 import ./county
-import ./shop { order_body }
+import ./shop { order_body, refusal }
 import ./village { at_store, high, lane, redrawn, road_of, with_village, works_of }
 import ./works { Works }
 
@@ -17,12 +17,12 @@ test "a new sign has to be on its own order's planned map" with scenarios {
 
     refusals = [
       clerk.put(item, json.encode(on_closed)),
-      clerk.post("{placed.path}/items", json.object().put("make", on_closed).finish()),
+      people.try_add_sign(placed, on_closed),
       clerk.post("/orders", order_body([on_lane])),
       clerk.post("/signs", json.encode(on_lane)),
     ]
 
-    expect refusals.all(reply => reply.status() == 400 and reply.text_at("error") == "off_map")
+    expect refusals.all(reply => refusal(reply) == "400 off_map")
     _ = people.add_removal(placed, people.record(on_closed))
     expect people.items(placed) == "Lane>church pending 2, Main 3>store pending 1"
   })
@@ -35,7 +35,7 @@ test "the planned map's township decides on a new sign, and the current one's on
     to_oak = works_of([], [("Main 2", road_of("Oak", "church e", "store w", 3))])
     expect people.plan(placed, to_oak).json_at("awaiting") == `["Oak","Elm"]`
     for i, (wrong, right) in [(people.elm, people.oak), (people.oak, people.elm)] {
-      expect shop.approve(wrong, placed.items[i], revision: 2).text_at("error") == "other_township"
+      expect refusal(shop.approve(wrong, placed.items[i], revision: 2)) == "403 other_township"
       expect shop.approve(right, placed.items[i], revision: 2).text_at("status") == "approved"
     }
   })

@@ -1,14 +1,7 @@
 import tasks
 import server/scenarios
 import ./county { first_turn, second_turn }
-import ./shop { People, Placed, with_shop }
-
-// An order whose items are all in Oak, which has approved them.
-fn approved_by_oak(people: People, made: [Sign], removed: [Text] = []) -> Placed {
-  placed = people.place_order(made, removed)
-  for item in placed.items { expect shop.approve(people.oak, item).status() == 200 }
-  placed
-}
+import ./shop { refusal, reject, with_shop }
 
 test "an order is released whole, once each sign and each removal is approved" with scenarios {
   with_shop(people => {
@@ -16,7 +9,7 @@ test "an order is released whole, once each sign and each removal is approved" w
     wrong_id = people.record(wrong)
     placed = people.place_order([first_turn, second_turn], [wrong_id])
     for i, official in [people.elm, people.oak, people.oak] {
-      expect people.release(placed).text_at("error") == "not_approved"
+      expect refusal(people.release(placed)) == "409 not_approved"
       expect shop.approve(official, placed.items[i]).status() == 200
     }
 
@@ -36,10 +29,10 @@ test "an order is released whole, once each sign and each removal is approved" w
 
 test "an order that's empty or rejected isn't released" with scenarios {
   with_shop(people => {
-    expect people.release(people.place_order([])).text_at("error") == "empty_order"
+    expect refusal(people.release(people.place_order([]))) == "409 empty_order"
     placed = people.approved_order()
-    _ = people.oak.post("{placed.items[1]}/rejection", `{"revision":1,"reason":"Not now."}`)
-    expect people.release(placed).text_at("error") == "not_approved"
+    _ = reject(people.oak, placed.items[1])
+    expect refusal(people.release(placed)) == "409 not_approved"
   })
 }
 
@@ -52,10 +45,10 @@ test "a released order never changes" with scenarios {
       clerk.delete(placed.path),
       clerk.delete(placed.items[0]),
       clerk.put(placed.items[0], json.encode(second_turn)),
-      clerk.post("{placed.path}/items", json.object().put("make", first_turn).finish()),
-      people.elm.post("{placed.items[0]}/rejection", `{"revision":1,"reason":"Too late."}`),
+      people.try_add_sign(placed, first_turn),
+      reject(people.elm, placed.items[0]),
     ]
-    expect refusals.all(reply => reply.text_at("error") == "released")
+    expect refusals.all(reply => refusal(reply) == "409 released")
 
     expect clerk.put("/map", json.encode(county.map()).replace("Oak", "Elm")).status() == 204
     expect people.statuses(placed) == "released released"
@@ -68,8 +61,8 @@ test "an order is checked again at its release" with scenarios {
     relied_on = people.record(second_turn)
     placed = people.place_order([first_turn])
     expect shop.approve(people.elm, placed.items[0]).status() == 200
-    expect people.release(approved_by_oak(people, [], [relied_on])).status() == 201
-    expect people.release(placed).text_at("error") == "has_problems"
+    expect people.release(people.approved_by(people.oak, [], [relied_on])).status() == 201
+    expect refusal(people.release(placed)) == "409 has_problems"
   })
 }
 
@@ -78,15 +71,15 @@ test "a road that's measured again after the approvals holds up the release" wit
     placed = people.approved_order()
     var longer = county.map()
     longer.roads["bd"] = county.road("b", "d", :n, 2.51).1
-    expect people.clerk.put("/map", json.encode(longer)).status() == 204
-    expect people.release(placed).text_at("error") == "has_problems"
+    expect people.supply(longer).status() == 204
+    expect refusal(people.release(placed)) == "409 has_problems"
     expect people.faults(placed) == "wrong_miles at b"
     expect people.statuses(placed) == "approved approved"
     expect people.clerk.get("/signs").int_at("signs.size") == 0
 
     // The sign is now just half a mile off.
     longer.roads["bd"] = county.road("b", "d", :n, 2.5).1
-    expect people.clerk.put("/map", json.encode(longer)).status() == 204
+    expect people.supply(longer).status() == 204
     expect people.release(placed).status() == 201
   })
 }
@@ -95,13 +88,13 @@ test "a good sign isn't released if it would make another one's mileage wrong" w
   with_shop(people => {
     var with_byway = county.map()
     with_byway.roads["fg"] = county.road("f", "g", :nw, 1).1
-    expect people.clerk.put("/map", json.encode(with_byway)).status() == 204
-    placed = approved_by_oak(people, [county.sign("ce>e", "Millbrook", :right, 3)])
+    expect people.supply(with_byway).status() == 204
+    placed = people.approved_by(people.oak, [county.sign("ce>e", "Millbrook", :right, 3)])
 
     // This one's drivers go straight on at e, until the new sign sends them round by f.
     _ = people.record(county.sign("bc>c", "Millbrook", :left, 3.5))
     expect people.clerk.get("/problems").int_at("problem_count") == 0
-    expect people.release(placed).text_at("error") == "has_problems"
+    expect refusal(people.release(placed)) == "409 has_problems"
     expect people.faults(placed) == "wrong_miles at c"
   })
 }
@@ -109,7 +102,8 @@ test "a good sign isn't released if it would make another one's mileage wrong" w
 test "no sign is on two lists for removal" with scenarios {
   with_shop(people => {
     worn = people.record(second_turn)
-    (one, other) = (approved_by_oak(people, [], [worn]), approved_by_oak(people, [], [worn]))
+    (one, other) =
+      (people.approved_by(people.oak, [], [worn]), people.approved_by(people.oak, [], [worn]))
     expect people.release(one).status() == 201
     expect people.statuses(other) == "obsolete" and people.release(other).status() == 409
   })
@@ -117,7 +111,7 @@ test "no sign is on two lists for removal" with scenarios {
 
 test "of two orders that clash, only one is released, however they race" with scenarios {
   with_shop(people => {
-    orders = List.filled_by(2, _ => approved_by_oak(people, [second_turn]))
+    orders = List.filled_by(2, _ => people.approved_by(people.oak, [second_turn]))
     statuses =
       simulate(only: [], () => tasks.map_index(3, i => people.release(orders[i % 2]).status()))
     expect statuses.sorted() == [201, 409, 409]

@@ -3,8 +3,7 @@ import json
 import tasks
 import server/scenarios
 import ./county
-import ./order_views { OrderView }
-import ./shop { People, Placed, approve }
+import ./shop { People, Placed, approve, refusal, reject }
 import ./sign { Sign }
 import ./village {
   at_church, at_store, high, lane, road_of, to_lakeside, with_lakeside, with_village, works_of,
@@ -17,32 +16,29 @@ fn replacement_order(people: People) -> Placed {
   people.place_order([at_store], [worn])
 }
 
-fn approved_by_elm(people: People, take placed: Placed) -> Placed {
-  for item in placed.items { expect approve(people.elm, item).status() == 200 }
+fn approved_replacement(people: People) -> Placed {
+  placed = replacement_order(people)
+  shop.approve_each(people.elm, placed)
   placed
-}
-
-fn view(people: People, placed: Placed) -> OrderView {
-  json.decode<OrderView>(people.clerk.get(placed.path).body)
 }
 
 // Lists each item's status and revision, as in "approved 1, pending 2".
 fn revisions(people: People, placed: Placed) -> Text {
-  view(people, placed).items.map(item => "{item.status.name} {item.revision}").join(", ")
+  people.view(placed).items.map(item => "{item.status.name} {item.revision}").join(", ")
 }
 
 test "a removal has to be approved again when its replacement is dropped" with scenarios {
   with_village(people => {
-    placed = approved_by_elm(people, replacement_order(people))
+    placed = approved_replacement(people)
     expect people.clerk.delete(placed.items[0]).status() == 204
 
     refused = people.release(placed)
-    expect refused.status() == 409 and refused.text_at("error") == "not_approved"
+    expect refusal(refused) == "409 not_approved"
     expect revisions(people, placed) == "pending 2"
-    shown = view(people, placed)
+    shown = people.view(placed)
     expect shown.items[0].decision is none and shown.awaiting == ["Elm"]
     stale = approve(people.elm, placed.items[1], revision: 1)
-    expect stale.status() == 409 and stale.text_at("error") == "stale_revision"
+    expect refusal(stale) == "409 stale_revision"
 
     expect approve(people.elm, placed.items[1], revision: 2).status() == 200
     released = people.release(placed)
@@ -54,11 +50,9 @@ test "a removal has to be approved again when its replacement is dropped" with s
 test "a replacement that moves to another township's road doesn't take the approval along"
     with scenarios {
   with_village(people => {
-    placed = approved_by_elm(people, replacement_order(people))
-    in_oak = county.sign("Mill>store", "Lakeside", :left, 1)
-    with_lake = people.clerk.get("/map").body.replace(`"places":{`, `"places":{"Lakeside":"lake",`)
-    expect people.clerk.put("/map", with_lake).status() == 204
-    expect people.clerk.put(placed.items[0], json.encode(in_oak)).status() == 200
+    placed = approved_replacement(people)
+    expect people.supply(village.lakeside_map()).status() == 204
+    expect people.clerk.put(placed.items[0], json.encode(to_lakeside)).status() == 200
     expect approve(people.oak, placed.items[0], revision: 2).status() == 200
 
     expect people.release(placed).status() == 409
@@ -68,9 +62,9 @@ test "a replacement that moves to another township's road doesn't take the appro
 
 test "a replacement that moves away cancels the removal in its own order alone" with scenarios {
   with_village(people => {
-    placed = approved_by_elm(people, replacement_order(people))
+    placed = approved_replacement(people)
     worn = people.clerk.get("/signs").text_at("signs.0.id")
-    other = approved_by_elm(people, people.place_order([], [worn]))
+    other = people.approved_by(people.elm, [], [worn])
     expect people.clerk.put(placed.items[0], json.encode(at_church)).status() == 200
     expect revisions(people, placed) == "pending 2, pending 2"
     expect revisions(people, other) == "approved 1"
@@ -81,26 +75,22 @@ test "a removal that's pending or rejected gets a new revision too" with scenari
   is_rejected = each(false, true)
   with_village(people => {
     placed = replacement_order(people)
-    if is_rejected {
-      rejection = `{"revision":1,"reason":"It's only faded."}`
-      expect people.elm.post("{placed.items[1]}/rejection", rejection).status() == 200
-    }
+    if is_rejected { expect reject(people.elm, placed.items[1]).status() == 200 }
 
     expect people.clerk.delete(placed.items[0]).status() == 204
     expect revisions(people, placed) == "pending 2"
-    expect view(people, placed).items[0].decision is none
+    expect people.view(placed).items[0].decision is none
     stale = approve(people.elm, placed.items[1], revision: 1)
-    expect stale.status() == 409 and stale.text_at("error") == "stale_revision"
+    expect refusal(stale) == "409 stale_revision"
   })
 }
 
 test "a removal stays approved while its replacements stay at its position" with scenarios {
   with_village(people => {
-    (clerk, placed) = (people.clerk, approved_by_elm(people, replacement_order(people)))
+    (clerk, placed) = (people.clerk, approved_replacement(people))
     corrected = county.sign("Main 2>store", "Millbrook", :left, 2.25)
     expect clerk.put(placed.items[0], json.encode(corrected)).status() == 200
-    added = clerk.post("{placed.path}/items", json.object().put("make", at_church).finish())
-    expect clerk.delete("{placed.path}/items/{added.text_at("id")}").status() == 204
+    expect clerk.delete(people.add_sign(placed, at_church)).status() == 204
 
     expect revisions(people, placed) == "pending 2, approved 1"
     expect approve(people.elm, placed.items[0], revision: 2).status() == 200
@@ -116,14 +106,14 @@ test "each loss cancels every removal at that position, and nothing else does" w
     })
 
     from_lake = county.sign("Main 3>store", "Millbrook", :right, 2)
-    placed = approved_by_elm(people, people.place_order([from_lake], old_signs))
+    placed = people.approved_by(people.elm, [from_lake], old_signs)
 
     // One replacement arrives by a correction, and another is added.
     expect clerk.put(placed.items[0], json.encode(at_store)).status() == 200
-    added = clerk.post("{placed.path}/items", json.object().put("make", at_store).finish())
+    added = people.add_sign(placed, at_store)
     expect revisions(people, placed) == "pending 2, approved 1, approved 1, approved 1, pending 1"
 
-    expect clerk.delete("{placed.path}/items/{added.text_at("id")}").status() == 204
+    expect clerk.delete(added).status() == 204
     expect revisions(people, placed) == "pending 2, pending 2, pending 2, approved 1"
 
     expect approve(people.elm, placed.items[0], revision: 2).status() == 200
@@ -141,7 +131,7 @@ test "each loss cancels every removal at that position, and nothing else does" w
 test "however a drop races with an approval and a release, no removal is released alone"
     with scenarios {
   with_village(people => {
-    placed = approved_by_elm(people, replacement_order(people))
+    placed = approved_replacement(people)
     (dropped, _, released) = simulate(only: [], () => {
       tasks.all(
         () => people.clerk.delete(placed.items[0]),
@@ -173,9 +163,7 @@ test "a replacement that the works have carried is still one" with scenarios {
     expect people.faults(placed) == ""
 
     to_newton = people.add_sign(placed, county.sign("Main 1>church", "Newton", :right, 1))
-    for item in placed.items {
-      expect approve(people.elm, item, revision: 2).status() == 200
-    }
+    shop.approve_each(people.elm, placed, revision: 2)
 
     expect approve(people.elm, to_newton).status() == 200
     expect people.clerk.delete(placed.items[0]).status() == 204
@@ -205,7 +193,7 @@ test "a new sign that's left behind on the old road's name is a replacement too"
 
 // Releases the sign at the store, and returns its id.
 fn release_at_store(people: People) -> Text {
-  people.release(approved_by_elm(people, people.place_order([at_store]))).text_at("make.0.id")
+  people.release(people.approved_by(people.elm, [at_store])).text_at("make.0.id")
 }
 
 // An order whose works put High in Main 2's place, on another side of the store. It removes the
@@ -221,7 +209,8 @@ fn realignment(people: People) -> Placed {
     people.add_sign(placed, at_church),
   ]
 
-  approved_by_elm(people, placed)
+  shop.approve_each(people.elm, placed)
+  placed
 }
 
 test "under works, a sign on any road at the old one's junction is a replacement" with scenarios {
@@ -231,7 +220,7 @@ test "under works, a sign on any road at the old one's junction is a replacement
     expect revisions(people, placed) == "approved 1, approved 1"
     expect people.clerk.delete(placed.items[1]).status() == 204
     expect revisions(people, placed) == "pending 2"
-    expect shop.refusal(people.release(placed)) == "409 not_approved"
+    expect refusal(people.release(placed)) == "409 not_approved"
 
     expect approve(people.elm, placed.items[0], revision: 2).status() == 200
     released = people.release(placed)
@@ -259,7 +248,7 @@ test "a replacement that a new map carries isn't lost" with scenarios {
     map.roads["Race"] = map.roads.swap_remove("Mill") else panic("it's on the map")
     expect people.supply(map).status() == 204
     expect revisions(people, placed) == "approved 1, approved 1, approved 1, pending 2"
-    expect view(people, placed).items[3].sign.position.road == "Race"
+    expect people.view(placed).items[3].sign.position.road == "Race"
   })
 }
 
@@ -295,7 +284,8 @@ test "under works, a replacement that's corrected to another road at its junctio
     with scenarios {
   with_lakeside(people => {
     new = county.sign("Main 2>store", "Millbrook", :left, 2.25)
-    placed = approved_by_elm(people, replacement_under(people, works_of([], [lane]), new))
+    placed = replacement_under(people, works_of([], [lane]), new)
+    shop.approve_each(people.elm, placed)
     from_lake = county.sign("Main 3>store", "Millbrook", :right, 2)
     expect people.clerk.put(placed.items[1], json.encode(from_lake)).status() == 200
     expect revisions(people, placed) == "pending 2, pending 2"

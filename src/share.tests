@@ -5,7 +5,7 @@ import server/scenarios { Reply }
 import ./county
 import ./order_views { OrderView }
 import ./road_map { Miles, RoadMap }
-import ./shop { People, Placed, approve_share, approve_version, refusal }
+import ./shop { People, Placed, approve_share, approve_version, refusal, reject }
 import ./state { Official }
 import ./village {
   at_church, at_store, bent_mill, lakeside_map, road_of, three_signs, to_lakeside, with_lakeside,
@@ -32,8 +32,7 @@ test "each township approves its share in one call" with scenarios {
     expect refusal(people.release(placed)) == "409 not_approved"
 
     expect approve_share(people.oak, placed).status() == 200
-    scenarios.kill()
-    scenarios.start([])
+    shop.restart()
     released = people.release(placed)
     expect released.status() == 201 and released.int_at("make.size") == 3
     for i, official in ["ellen", "ellen", "oscar"] {
@@ -59,14 +58,13 @@ test "an item that's already approved keeps its official and its time" with scen
 test "a rejection stands, and takes back an approval that the call gave" with scenarios {
   with_lakeside(people => {
     placed = three_signs(people)
-    rejection = `{"revision":1,"reason":"Too near the church"}`
-    rejected = people.elm.post("{placed.items[0]}/rejection", rejection)
+    rejected = reject(people.elm, placed.items[0], reason: "Too near the church")
     approved = approve_share(people.elm, placed)
     expect people.statuses(placed) == "rejected approved pending"
     expect approved.text_at("items.0.decision.reason") == "Too near the church"
     expect approved.json_at("items.0.decision") == rejected.json_at("decision")
 
-    expect people.elm.post("{placed.items[1]}/rejection", rejection).status() == 200
+    expect reject(people.elm, placed.items[1]).status() == 200
     expect refusal(approve_share(people.elm, placed)) == "409 nothing_to_approve"
     expect people.statuses(placed) == "rejected rejected pending"
   })
@@ -172,7 +170,7 @@ test "a stale version is refused after nothing_to_approve, and before has_proble
 test "a road's new township approves an item that its last one rejected" with scenarios {
   with_lakeside(people => {
     placed = three_signs(people)
-    _ = people.oak.post("{placed.items[2]}/rejection", `{"revision":1,"reason":"It's gravel."}`)
+    _ = reject(people.oak, placed.items[2])
     var map = lakeside_map()
     map.roads["Mill"] = road_of("Elm", "store n", "mill s", 2)
     expect people.supply(map).status() == 204
@@ -191,7 +189,7 @@ test "one look is enough, whatever is decided after it and however calls race" w
         0 => approve_version(people.elm, placed, seen)
         1 => approve_version(eli, placed, seen)
         2 => approve_version(people.oak, placed, seen)
-        else => eli.post("{placed.items[0]}/rejection", `{"revision":1,"reason":"Not there."}`)
+        else => reject(eli, placed.items[0])
       })
     })
 

@@ -15,6 +15,12 @@ pub const admin_settings: [Str; _] = ["ADMIN_NAME=admin", "ADMIN_PASSWORD=admin 
 
 pub fn with_server(scene: fn()) { scenarios.run(main.main, settings: admin_settings, scene) }
 
+// Kills the server, and starts it again on the same data.
+pub fn restart() {
+  scenarios.kill()
+  scenarios.start([])
+}
+
 pub fn sign_up(name: Str) -> TestClient {
   as_user(name).with_login(anonymous().post("/join", "name={name}&password={name}+password", :form))
 }
@@ -45,7 +51,7 @@ pub fn appoint_people() -> People {
 pub fn with_shop(scene: fn(People)) {
   with_server(() => {
     people = appoint_people()
-    expect people.clerk.put("/map", json.encode(county.map())).status() == 204
+    expect people.supply(county.map()).status() == 204
     scene(people)
   })
 }
@@ -99,10 +105,13 @@ pub fn People.plan(self, placed: Placed, works: Works) -> Reply {
   @clerk.put("{placed.path}/works", json.encode(works))
 }
 
+pub fn People.try_add_sign(self, placed: Placed, new: Sign) -> Reply {
+  @clerk.post("{placed.path}/items", json.object().put("make", new).finish())
+}
+
 // Adds an item that makes this sign, and returns its path.
 pub fn People.add_sign(self, placed: Placed, new: Sign) -> Text {
-  reply = @clerk.post("{placed.path}/items", json.object().put("make", new).finish())
-  "{placed.path}/items/{reply.text_at("id")}"
+  "{placed.path}/items/{@try_add_sign(placed, new).text_at("id")}"
 }
 
 // Adds an item that removes this sign, and returns its path.
@@ -119,6 +128,28 @@ pub fn People.faults(self, placed: Placed) -> Text {
 
 pub fn approve(official: TestClient, item: Str, revision: Int = 1) -> Reply {
   official.post("{item}/approval", json.object().put("revision", revision).finish())
+}
+
+pub fn reject(official: TestClient, item: Str, revision: Int = 1, reason: Str = "No.") -> Reply {
+  body = json.object().put("revision", revision).put("reason", reason).finish()
+  official.post("{item}/rejection", body)
+}
+
+// Approves the order's items one at a time. They all have to be this official's to approve.
+pub fn approve_each(official: TestClient, placed: Placed, revision: Int = 1) {
+  for item in placed.items { expect approve(official, item, revision).status() == 200 }
+}
+
+// Places an order, and has this official approve each of its items.
+pub fn People.approved_by(
+  self,
+  official: TestClient,
+  made: [Sign],
+  removed: [Text] = [],
+) -> Placed {
+  placed = @place_order(made, removed)
+  approve_each(official, placed)
+  placed
 }
 
 pub fn version(reader: TestClient, placed: Placed) -> Text {
@@ -142,14 +173,18 @@ pub fn People.approved_order(self) -> Placed {
   placed
 }
 
+pub fn People.view(self, placed: Placed) -> OrderView {
+  json.decode<OrderView>(@clerk.get(placed.path).body)
+}
+
 // Lists the status of each item, as in "approved pending".
 pub fn People.statuses(self, placed: Placed) -> Text {
-  json.decode<OrderView>(@clerk.get(placed.path).body).items.map(item => item.status.name).join(" ")
+  @view(placed).items.map(item => item.status.name).join(" ")
 }
 
 // Describes each item, as in "ab>b approved 1, de>e pending 2", where the number is its revision.
 pub fn People.items(self, placed: Placed) -> Text {
-  json.decode<OrderView>(@clerk.get(placed.path).body).items
+  @view(placed).items
     .map(item => {
       "{item.sign.position.road}>{item.sign.position.junction} {item.status.name} {item.revision}"
     })

@@ -1,6 +1,6 @@
 import server/scenarios
 import ./county { first_turn, second_turn }
-import ./shop { with_shop }
+import ./shop { refusal, with_shop }
 
 test "existing signs are recorded as they are, and their problems are listed" with scenarios {
   with_shop(people => {
@@ -36,7 +36,7 @@ test "a sign needs a position on the map, and a line" with scenarios {
   with_shop(people => {
     for position in ["ab>c", "xy>b"] {
       body = json.encode(county.sign(position, "Millbrook", :left, 6))
-      expect people.clerk.post("/signs", body).text_at("error") == "off_map"
+      expect refusal(people.clerk.post("/signs", body)) == "400 off_map"
     }
 
     blank = `{"position":{"road":"ab","junction":"b"},"lines":[]}`
@@ -50,12 +50,12 @@ test "the record can't be changed so as to break a released sign's trip" with sc
     placed = people.place_order([first_turn])
     _ = shop.approve(people.elm, placed.items[0])
     released = people.release(placed).text_at("make.0.id")
-    expect people.clerk.delete("/signs/{released}").text_at("error") == "released"
-    expect people.clerk.delete("/signs/{relied_on}").text_at("error") == "breaks_released_signs"
+    expect refusal(people.clerk.delete("/signs/{released}")) == "409 released"
+    expect refusal(people.clerk.delete("/signs/{relied_on}")) == "409 breaks_released_signs"
 
-    refusal = people.clerk.post("/signs", json.encode(county.sign("bd>d", "Millbrook", :right, 9)))
-    expect refusal.status() == 409 and refusal.text_at("problems.0.sign") == released
-    expect refusal.text_at("problems.0.fault") == "distance_increases"
+    refused = people.clerk.post("/signs", json.encode(county.sign("bd>d", "Millbrook", :right, 9)))
+    expect refused.status() == 409 and refused.text_at("problems.0.sign") == released
+    expect refused.text_at("problems.0.fault") == "distance_increases"
     expect people.clerk.get("/signs").int_at("signs.size") == 2
   })
 }

@@ -1,11 +1,11 @@
 // When the map's and an order's versions change, and what becomes of a call with an earlier one.
 import tasks
-import server/scenarios { kill, start }
+import server/scenarios
 import ./county
 import ./names { Name }
 import ./order_views { OrderView }
 import ./road_map { RoadMap }
-import ./shop { People, Placed, approve_share, approve_version, refusal, version }
+import ./shop { People, Placed, approve_share, approve_version, refusal, reject, version }
 import ./village {
   at_church, at_store, high, lakeside_map, lane, redrawn, renamed, road_of, three_signs,
   to_lakeside, with_lakeside, with_village, works_of,
@@ -30,8 +30,7 @@ test "an earlier copy of the map can't undo released works" with scenarios {
     released = clerk.get("/map").body
     expect refusal(clerk.put("/map", first_copy)) == "409 stale_revision"
     expect clerk.get("/map").body == released
-    kill()
-    start([])
+    shop.restart()
     expect clerk.put("/map", corrected(released)).status() == 204
     expect people.current_map().roads["Mill"] == ash_mill
     expect people.current_map().roads["Main 1"].miles == 1.1
@@ -157,14 +156,12 @@ test "decisions, and changes that leave the items alone, keep an order's version
     placed = people.place_order([at_church, at_store])
     seen = people.plan(placed, works_of([], [lane])).text_at("version")
     expect shop.approve(people.elm, placed.items[0], revision: 2).status() == 200
-    rejection = `{"revision":2,"reason":"Not yet."}`
-    expect people.elm.post("{placed.items[1]}/rejection", rejection).status() == 200
+    expect reject(people.elm, placed.items[1], revision: 2).status() == 200
     expect people.clerk.put(placed.items[0], json.encode(at_church)).status() == 200
     expect people.plan(placed, works_of([], [lane])).status() == 200
     expect people.supply(redrawn(["Main 3"], [])).status() == 204
 
-    kill()
-    start([])
+    shop.restart()
     expect version(people.oak, placed) == seen
     expect people.oak.get("/orders").text_at("orders.0.version") == seen
   })
@@ -223,16 +220,14 @@ test "nothing is approved if the order has changed since the official looked" wi
 test "an earlier version stays stale when the change is undone" with scenarios {
   with_lakeside(people => {
     (elm, placed) = (people.elm, people.place_order([at_church, at_store]))
-    rejection = `{"revision":1,"reason":"Too near the church"}`
-    expect elm.post("{placed.items[0]}/rejection", rejection).status() == 200
+    expect reject(elm, placed.items[0]).status() == 200
     first_look = version(elm, placed)
     var map = lakeside_map()
     map.roads["Main 1"].township = "Oak"
     expect people.supply(map).status() == 204
     expect shop.approve(people.oak, placed.items[0]).status() == 200
     expect people.supply(lakeside_map()).status() == 204
-    kill()
-    start([])
+    shop.restart()
     expect refusal(approve_version(elm, placed, first_look)) == "409 stale_revision"
     expect people.statuses(placed) == "pending pending"
 
@@ -331,10 +326,7 @@ fn take_step(people: People, step: MapStep) {
   match step {
     :supply(change) => expect people.supply(changed(people.current_map(), change)).status() == 204
     :release(change) => release_works(people, change)
-    :restart => {
-      kill()
-      start([])
-    }
+    :restart => shop.restart()
   }
 }
 
@@ -365,13 +357,9 @@ test "a copy of the map is accepted just while the map hasn't changed" (steps: H
 
 type OrderStep = on_map(MapStep) | add | drop | correct | plan(Bool) | reject
 
-fn view(people: People, placed: Placed) -> OrderView {
-  json.decode<OrderView>(people.clerk.get(placed.path).body)
-}
-
 // These leave the order's first item alone, so Elm always has one that's pending.
 fn take_order_step(people: People, placed: Placed, step: OrderStep) {
-  items = view(people, placed).items
+  items = people.view(placed).items
   last = items[items.size - 1]
   path = "{placed.path}/items/{last.id}"
   match step {
@@ -389,8 +377,7 @@ fn take_order_step(people: People, placed: Placed, step: OrderStep) {
     }
     :reject => {
       official = if last.township == "Elm" { people.elm } else { people.oak }
-      rejection = json.object().put("revision", last.revision).put("reason", "No.").finish()
-      expect official.post("{path}/rejection", rejection).status() == 200
+      expect reject(official, path, last.revision).status() == 200
     }
   }
 }
@@ -407,9 +394,9 @@ test "an order's version changes just when its items do, and no earlier one is a
     placed = people.place_order([at_store, to_lakeside, at_church])
     var stale = List<Text>()
     for step in steps {
-      earlier = view(people, placed)
+      earlier = people.view(placed)
       take_order_step(people, placed, step)
-      shown = view(people, placed)
+      shown = people.view(placed)
       if to_decide(shown) == to_decide(earlier) {
         expect shown.version == earlier.version
       } else {

@@ -3,7 +3,6 @@
 //                          mill (Millbrook)
 //                           | 2
 // farm - 1 - church - 3 - store - 1 - lake
-import json
 import ./county { road }
 import ./names { Name }
 import ./road_map { Direction, Distance, Road, RoadEnd, RoadMap }
@@ -78,7 +77,7 @@ pub const at_store: Sign = county.sign("Main 2>store", "Millbrook", :left, 2)
 // Runs the scene on a server that has this map, and no signs.
 pub fn with_village(scene: fn(People)) {
   shop.with_shop(people => {
-    expect people.clerk.put("/map", json.encode(map())).status() == 204
+    expect people.supply(map()).status() == 204
     scene(people)
   })
 }
@@ -109,8 +108,7 @@ pub data Signed { order: Placed, at_church: Text, at_store: Text }
 // Runs the scene once they're released.
 pub fn with_signed_village(scene: fn(People, Signed)) {
   with_village(people => {
-    order = people.place_order([at_church, at_store])
-    for item in order.items { expect shop.approve(people.elm, item).status() == 200 }
+    order = people.approved_by(people.elm, [at_church, at_store])
     released = people.release(order)
     scene(people, Signed {
       order,

@@ -26,7 +26,7 @@ test "a misspelled old sign on the way is pointed out, and holds nothing up" wit
     placed = people.place_order([at_church, at_store])
     expect checked(people, placed) == (0, warning_of(id, ["Milbrook"]))
     expect checked(people, placed, "?skip=50") == (0, warning_of(id, ["Milbrook"]))
-    for item in placed.items { expect approve(people.elm, item).status() == 200 }
+    shop.approve_each(people.elm, placed)
     expect people.release(placed).status() == 201
   })
 }

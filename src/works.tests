@@ -1,13 +1,8 @@
 import error
-import server/scenarios { kill, start }
-import ./order_views { OrderView }
-import ./shop { People, Placed }
+import server/scenarios
+import ./shop { People, Placed, refusal, reject }
 import ./village { high, lane, renamed, road_of, with_signed_village, with_village, works_of }
 import ./map_checks
-
-fn shown_works(people: People, placed: Placed) -> Works? {
-  json.decode<OrderView>(people.elm.get(placed.path).body).works
-}
 
 test "a clerk gives an order works, which survive a crash, and drops them" with scenarios {
   with_village(people => {
@@ -23,14 +18,13 @@ test "a clerk gives an order works, which survive a crash, and drops them" with 
 
     saved = people.plan(placed, works)
     expect saved.status() == 200 and saved.body == people.elm.get(placed.path).body
-    kill()
-    start([])
-    expect shown_works(people, placed) == works
-    expect json.decode<RoadMap>(people.elm.get("/map").body) == village.map()
+    shop.restart()
+    expect people.view(placed).works == works
+    expect people.current_map() == village.map()
 
     dropped = people.clerk.put("{placed.path}/works", each(`{}`, `{"roads":{},"close":[]}`))
     expect dropped.status() == 200 and not dropped.body.contains("works")
-    expect shown_works(people, placed) is none
+    expect people.view(placed).works is none
   })
 }
 
@@ -43,7 +37,7 @@ test "each part of the works is optional, and a road may be closed twice" with s
   with_village(people => {
     placed = people.place_order([])
     expect people.clerk.put("{placed.path}/works", body).status() == 200
-    expect shown_works(people, placed) == works
+    expect people.view(placed).works == works
   })
 }
 
@@ -61,7 +55,7 @@ test "works that would make a bad map are refused, and leave the order as it was
 
     for (works, field) in refusals {
       refused = people.plan(placed, works)
-      expect refused.status() == 400 and refused.text_at("error") == "bad_map"
+      expect refusal(refused) == "400 bad_map"
       expect refused.text_at("field") == field
       expect people.clerk.get(placed.path).body == before
     }
@@ -116,11 +110,10 @@ test "works are outdated while a road or a place that they name differs" with sc
     expect people.supply(changed).status() == 204
     expect check_error(people, placed) == "works_outdated"
     for refused in [shop.approve(people.elm, item, revision), people.release(placed)] {
-      expect refused.status() == 409 and refused.text_at("error") == "works_outdated"
+      expect refusal(refused) == "409 works_outdated"
     }
 
-    rejection = json.object().put("revision", revision).put("reason", "Not now.").finish()
-    expect people.elm.post("{item}/rejection", rejection).status() == 200
+    expect reject(people.elm, item, revision).status() == 200
 
     if each(true, false) {
       expect people.supply(village.map()).status() == 204
@@ -142,7 +135,7 @@ test "works are outdated while they would be refused" with scenarios {
     expect check_error(people, placed) == "works_outdated"
 
     refused = people.plan(placed, works_of([], [lane]))
-    expect refused.status() == 400 and refused.text_at("error") == "bad_map"
+    expect refusal(refused) == "400 bad_map"
     expect people.plan(placed, Works {}).status() == 200 and check_error(people, placed) == ""
   })
 }
@@ -163,8 +156,7 @@ test "works are outdated when a junction that they join leaves the map" with sce
     expect people.supply(with_barn).status() == 204 and people.faults(placed) == "stranded at lake"
 
     expect people.supply(renamed(with_barn, store, "shop")).status() == 204
-    kill()
-    start([])
+    shop.restart()
     refusals = [
       people.clerk.get("{placed.path}/problems"),
       shop.approve(people.elm, item),
@@ -173,7 +165,7 @@ test "works are outdated when a junction that they join leaves the map" with sce
     ]
 
     for refused in refusals {
-      expect shop.refusal(refused) == "409 works_outdated"
+      expect refusal(refused) == "409 works_outdated"
       expect refused.text_at("message").contains(store)
     }
 
@@ -212,7 +204,7 @@ test "the junction is named even if the works are outdated in another way too" w
     expect people.plan(placed, works).status() == 200
     expect people.supply(renamed(village.map(), "store", "shop")).status() == 204
     refused = people.clerk.get("{placed.path}/problems")
-    expect shop.refusal(refused) == "409 works_outdated"
+    expect refusal(refused) == "409 works_outdated"
     expect refused.text_at("message").contains("store")
   })
 }
@@ -220,7 +212,7 @@ test "the junction is named even if the works are outdated in another way too" w
 // Returns the message of the order's check, which has to find its works outdated.
 fn why_outdated(people: People, placed: Placed) -> Text {
   refused = people.clerk.get("{placed.path}/problems")
-  expect shop.refusal(refused) == "409 works_outdated"
+  expect refusal(refused) == "409 works_outdated"
   refused.text_at("message")
 }
 

@@ -1,4 +1,4 @@
-// A slow, plain version of carrying and of works, written from the ticket's words. It works on
+// A slow, plain version of carrying and of works, written from the rules in README.md. It works on
 // whole maps, and calls none of the code that it's compared with.
 import random
 import ./audit { Problem }

@@ -4,7 +4,7 @@ import tasks
 import server/scenarios
 import ./county
 import ./report { Report }
-import ./shop { People, Placed, approve }
+import ./shop { People, Placed, approve, refusal }
 import ./state { Official }
 import ./village { Signed, bent_mill, high, lane, redrawn, road_of, with_signed_village, works_of }
 import ./works { Works }
@@ -25,7 +25,7 @@ fn approved_bend(people: People, signed: Signed) -> Placed {
     people.add_sign(placed, village.bear_left),
   ]
   expect problems(people, placed) == []
-  for item in placed.items { expect approve(people.elm, item).status() == 200 }
+  shop.approve_each(people.elm, placed)
   placed
 }
 
@@ -42,7 +42,7 @@ test "a rebuilt junction and its new sign are released together" with scenarios 
     expect people.current_map() == redrawn([], [bent_mill]) and people.standing_faults() == []
 
     refused = people.plan(placed, Works {})
-    expect refused.status() == 409 and refused.text_at("error") == "released"
+    expect refusal(refused) == "409 released"
   })
 }
 
@@ -76,8 +76,8 @@ test "a sign on a closed road has to be removed, and each township decides" with
     for item in in_elm { expect approve(people.elm, item).status() == 200 }
     expect approve(ash, in_ash).status() == 200 and approve(people.oak, in_oak).status() == 200
     other = people.place_order([])
-    refused = people.clerk.post("{other.path}/items", json.object().put("make", on_spur).finish())
-    expect refused.status() == 400 and refused.text_at("error") == "off_map"
+    refused = people.try_add_sign(other, on_spur)
+    expect refusal(refused) == "400 off_map"
 
     released = people.release(placed)
     expect released.status() == 201
@@ -117,7 +117,7 @@ test "works keep the map's other changes, and replace a changed road only if the
     mill = ("Mill", road_of("Oak", "store n", "mill s", 2.25))
     expect people.supply(redrawn([], [main_3, mill])).status() == 204
     for refused in [people.clerk.get("{first.path}/problems"), people.release(first)] {
-      expect refused.status() == 409 and refused.text_at("error") == "works_outdated"
+      expect refusal(refused) == "409 works_outdated"
     }
 
     expect people.plan(first, works_of([], [bent_mill])).status() == 200
@@ -125,7 +125,7 @@ test "works keep the map's other changes, and replace a changed road only if the
     expect people.release(first).status() == 201
     expect people.current_map() == redrawn([], [main_3, bent_mill])
     outdated = people.clerk.get("{second.path}/problems")
-    expect outdated.status() == 409 and outdated.text_at("error") == "works_outdated"
+    expect refusal(outdated) == "409 works_outdated"
   })
 }
 
@@ -135,7 +135,7 @@ test "a mileage that the works make wrong is the order's problem" with scenarios
     longer = ("High", road_of("Elm", "church e", "store w", 4))
     expect people.plan(placed, works_of(["Main 2"], [longer])).status() == 200
     expect problems(people, placed) == [(signed.at_church, :wrong_miles)]
-    expect approve(people.elm, placed.items[0], revision: 2).text_at("error") == "has_problems"
+    expect refusal(approve(people.elm, placed.items[0], revision: 2)) == "409 has_problems"
   })
 }
 
@@ -163,8 +163,7 @@ test "an old problem stays old where it's only carried, and a warning has the ne
 test "other open orders take a release as they would a new map" with scenarios {
   with_signed_village((people, signed) => {
     from_lake = county.sign("Main 3>store", "Millbrook", :right, 2)
-    other = people.place_order([village.at_store, from_lake], [signed.at_store])
-    for item in other.items { expect approve(people.elm, item).status() == 200 }
+    other = people.approved_by(people.elm, [village.at_store, from_lake], [signed.at_store])
     troy = people.record(county.sign("Main 2>church", "Troy", :ahead, 40))
     placed = people.place_order([], [troy])
     expect people.plan(placed, works_of(["Main 2"], [high])).status() == 200
@@ -182,7 +181,7 @@ test "works aren't released without an item" with scenarios {
   with_signed_village((people, _) => {
     placed = people.place_order([])
     expect people.plan(placed, works_of([], [lane])).status() == 200
-    expect people.release(placed).text_at("error") == "empty_order"
+    expect refusal(people.release(placed)) == "409 empty_order"
   })
 }
 
