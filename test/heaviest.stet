@@ -1,13 +1,11 @@
 // Runs each route that follows the signs on the built server, with signs that are within its limits
 // but as slow to check as they can be made. Every trip is nearly as long as one may be. So is every
 // name, in the characters that are slowest to compare, and no two lines spell a place the same way.
-import exec
 import json
-import web
 import /src/names { Name }
 import /src/road_map { Distance, Position, Road, RoadEnd, RoadMap }
 import /src/sign { Line, Sign }
-import ./built { Placed, Report, WithId, send, timed }
+import ./built { place_order, problem_count, send, timed }
 
 const road_count = 5_000
 pub const trip_length = 500
@@ -56,22 +54,18 @@ pub fn numbered_sign(number: Int, road: Int, miles: Distance) -> Sign {
 // The old signs are spread over the first `posts` roads. They all have problems, so an order's
 // check follows them both with the order and without it.
 pub fn run_every_check(posts: Int) {
-  var server = built.start()
+  server = built.start()
   (clerk, official) = built.staff()
   _ = send(clerk, "PUT", "/map", json.encode(highway()))
 
   old_signs = List.filled_by(sign_count - 1, i => numbered_sign(i, i / set_size % posts, 9_000))
-  ids = old_signs.map(old_sign => {
-    json.decode<WithId>(send(clerk, "POST", "/signs", json.encode(old_sign)).body).id
-  })
+  ids = old_signs.map(old_sign => built.record(clerk, old_sign))
 
   timed("problems", () => {
     if problem_count(clerk, "/problems") != 8 * old_signs.size { panic("a problem is missing") }
   })
 
-  item = json.object().put("make", numbered_sign(0, trip_length - 2, 1)).finish()
-  body = `{"title":"Highway","items":[` + item + "]}"
-  order = json.decode<Placed>(send(clerk, "POST", "/orders", body).body)
+  order = place_order(clerk, made: [numbered_sign(0, trip_length - 2, 1)])
   timed("check", () => {
     if problem_count(clerk, "/orders/{order.id}/problems") != 0 { panic("a good sign is refused") }
   })
@@ -84,11 +78,7 @@ pub fn run_every_check(posts: Int) {
   timed("forget", () => { _ = send(clerk, "DELETE", "/signs/{ids[0]}", "") })
   timed("record", () => { _ = send(clerk, "POST", "/signs", json.encode(old_signs[0])) })
   timed("map", () => { _ = send(clerk, "PUT", "/map", json.encode(highway())) })
-  if exec.stop(server, :term, 10s) is not :exited(0) { panic("the server didn't stop cleanly") }
-}
-
-fn problem_count(client: web.Client, path: Url) -> Int {
-  json.decode<Report>(client.request(path, web.Request { timeout: 60s }).body).problem_count
+  built.stop(server)
 }
 
 fn main() { run_every_check(posts: sign_count / set_size) }

@@ -1,11 +1,10 @@
 // Runs the largest orders on heaviest.stet's map, where no old sign names a place that the map has.
 // One order is warned of every sign, and another loses the replacement of all its removals. Then a
 // map would lose every sign.
-import exec
 import json
 import web
 import /src/sign { Line, Sign }
-import ./built { Placed, WithId, send, timed }
+import ./built { place_order, send, timed }
 import ./heaviest { name, numbered_sign, sign_count, trip_length }
 
 const item_count = 200
@@ -25,20 +24,13 @@ fn unreadable_sign(number: Int) -> Sign {
   Sign { position: numbered_sign(number, road, 1).position, lines }
 }
 
-fn make(number: Int) -> Text {
-  json.object().put("make", numbered_sign(number, 0, 499)).finish()
-}
-
-fn place_order(clerk: web.Client, items: [Text]) -> Placed {
-  body = `{"title":"Highway","items":[` + items.join(",") + "]}"
-  json.decode<Placed>(send(clerk, "POST", "/orders", body).body)
-}
+fn new_sign(number: Int) -> Sign { numbered_sign(number, 0, 499) }
 
 fn warn_of_every_sign(clerk: web.Client, ids: List<Text>) {
-  order = place_order(clerk, List.filled_by(item_count, make))
+  order = place_order(clerk, made: List.filled_by(item_count, new_sign))
   timed("warnings", () => {
-    reply = clerk.request("/orders/{order.id}/problems", web.Request { timeout: 60s })
-    Checked { problem_count, warnings } = json.decode<Checked>(reply.body)
+    reply = built.get(clerk, "/orders/{order.id}/problems")
+    Checked { problem_count, warnings } = json.decode<Checked>(reply)
     if problem_count != 0 { panic("a good sign is refused") }
     if warnings.map(found => found.sign) != ids or warnings.any(found => found.places.size != 8) {
       panic("a warning is missing")
@@ -49,15 +41,10 @@ fn warn_of_every_sign(clerk: web.Client, ids: List<Text>) {
 }
 
 fn lose_replacements(clerk: web.Client, official: web.Client, ids: List<Text>) {
-  removals = ids[..item_count - 2].map(id => json.object().put("remove", id).finish())
-  order = place_order(clerk, removals + [make(0), make(1)])
+  removals = ids[..item_count - 2]
+  order = place_order(clerk, removals, made: [new_sign(0), new_sign(1)])
   for round, replacement in order.items[removals.size..] {
-    // Erasing a decision is the most work for the rules, and a rejection is quick to make.
-    rejection = json.object().put("revision", round + 1).put("reason", "Not yet.").finish()
-    for item in order.items[..removals.size] {
-      _ = send(official, "POST", "/orders/{order.id}/items/{item.id}/rejection", rejection)
-    }
-
+    built.reject_all(official, order.id, order.items[..removals.size], revision: round + 1)
     path: Url = "/orders/{order.id}/items/{replacement.id}"
     if round == 0 {
       timed("move", () => {
@@ -90,15 +77,13 @@ fn lose_every_sign(clerk: web.Client, ids: List<Text>) {
 }
 
 fn main() {
-  var server = built.start()
+  server = built.start()
   (clerk, official) = built.staff()
   _ = send(clerk, "PUT", "/map", json.encode(heaviest.highway()))
-  ids = List.filled_by(sign_count, number => {
-    json.decode<WithId>(send(clerk, "POST", "/signs", json.encode(unreadable_sign(number))).body).id
-  })
+  ids = List.filled_by(sign_count, number => built.record(clerk, unreadable_sign(number)))
 
   warn_of_every_sign(clerk, ids)
   lose_replacements(clerk, official, ids)
   lose_every_sign(clerk, ids)
-  if exec.stop(server, :term, 10s) is not :exited(0) { panic("the server didn't stop cleanly") }
+  built.stop(server)
 }

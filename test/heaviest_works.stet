@@ -1,12 +1,11 @@
 // Runs the largest works on heaviest.stet's map. They rename every road and give every place, so
 // all the signs, their problems and two full orders' items are carried.
-import exec
 import json
 import web
 import /src/road_map { RoadMap }
 import /src/sign { Sign }
 import /src/works { Works }
-import ./built { Placed, Report, WithId, send, timed }
+import ./built { Placed, get, place_order, send, timed }
 import ./heaviest { highway, numbered_sign, sign_count, trip_length }
 
 const item_count = 200
@@ -28,14 +27,7 @@ fn save_works(clerk: web.Client, order: Placed, kind: Str) {
   timed("works", () => { _ = send(clerk, "PUT", "/orders/{order.id}/works", body) })
 }
 
-fn place_order(clerk: web.Client, items: [Text]) -> Placed {
-  body = `{"title":"Highway","items":[` + items.join(",") + "]}"
-  json.decode<Placed>(send(clerk, "POST", "/orders", body).body)
-}
-
-fn make(number: Int) -> Text {
-  json.object().put("make", numbered_sign(number, trip_length - 2, 1)).finish()
-}
+fn new_sign(number: Int) -> Sign { numbered_sign(number, trip_length - 2, 1) }
 
 fn require_items(clerk: web.Client, order: Placed, kind: Str, revision: Int) {
   items = json.decode<Shown>(get(clerk, "/orders/{order.id}")).items
@@ -44,22 +36,8 @@ fn require_items(clerk: web.Client, order: Placed, kind: Str, revision: Int) {
   }
 }
 
-fn get(client: web.Client, path: Url) -> List<u8> {
-  client.request(path, web.Request { timeout: 60s }).body
-}
-
-// Rejects every item, since erasing a decision is the most work for the rules.
-fn reject_all(official: web.Client, order: Placed, revision: Int) {
-  rejection = json.object().put("revision", revision).put("reason", "Not yet.").finish()
-  for item in order.items {
-    _ = send(official, "POST", "/orders/{order.id}/items/{item.id}/rejection", rejection)
-  }
-}
-
 fn lose_replacement(clerk: web.Client, ids: [Text]) {
-  removals = ids.map(id => json.object().put("remove", id).finish())
-  order =
-    place_order(clerk, removals + [json.object().put("make", numbered_sign(0, 0, 1)).finish()])
+  order = place_order(clerk, ids, made: [numbered_sign(0, 0, 1)])
   save_works(clerk, order, "lane")
   path: Url = "/orders/{order.id}/items/{order.items[ids.size].id}"
   timed("drop", () => { _ = send(clerk, "DELETE", path, "") })
@@ -68,29 +46,25 @@ fn lose_replacement(clerk: web.Client, ids: [Text]) {
 }
 
 fn main() {
-  var server = built.start()
+  server = built.start()
   (clerk, official) = built.staff()
   _ = send(clerk, "PUT", "/map", json.encode(highway()))
-  ids = List.filled_by(sign_count - 1, i => {
-    json.decode<WithId>(
-      send(clerk, "POST", "/signs", json.encode(numbered_sign(i, i / 250, 9_000))).body
-    ).id
-  })
+  ids = List.filled_by(sign_count - 1, i => built.record(clerk, numbered_sign(i, i / 250, 9_000)))
 
   lose_replacement(clerk, ids[..item_count - 1])
 
-  full = place_order(clerk, List.filled_by(item_count, make))
+  full = place_order(clerk, made: List.filled_by(item_count, new_sign))
   save_works(clerk, full, "lane")
-  timed("rejections", () => reject_all(official, full, revision: 2))
+  timed("rejections", () => built.reject_all(official, full.id, full.items, revision: 2))
   save_works(clerk, full, "path")
   require_items(clerk, full, "path", revision: 3)
   built.approve_share(official, full.id)
 
-  other = place_order(clerk, List.filled_by(item_count, make))
-  order = place_order(clerk, [make(0)])
+  other = place_order(clerk, made: List.filled_by(item_count, new_sign))
+  order = place_order(clerk, made: [new_sign(0)])
   save_works(clerk, order, "pike")
   timed("check", () => {
-    if json.decode<Report>(get(clerk, "/orders/{order.id}/problems")).problem_count != 0 {
+    if built.problem_count(clerk, "/orders/{order.id}/problems") != 0 {
       panic("a carried problem is taken for a new one")
     }
   })
@@ -106,5 +80,5 @@ fn main() {
   timed("map", () => { _ = send(clerk, "PUT", "/map", json.encode(highway())) })
   require_items(clerk, other, "road", revision: 3)
   timed("orders", () => { _ = get(clerk, "/orders") })
-  if exec.stop(server, :term, 10s) is not :exited(0) { panic("the server didn't stop cleanly") }
+  built.stop(server)
 }

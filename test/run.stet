@@ -6,7 +6,7 @@ import json
 import /src/names { Name }
 import /src/road_map { Miles, Position, Road, RoadEnd, RoadMap }
 import /src/sign { Line, Sign }
-import ./built { Placed, Report, WorkList, send, start, timed }
+import ./built { Report, WorkList, place_order, send, start, timed }
 
 const road_count = 5_000
 const stretch_count = 10
@@ -60,15 +60,11 @@ fn main() {
 
   timed("map", () => { _ = send(clerk, "PUT", "/map", json.encode(highway())) })
   timed("existing signs", () => {
-    for number in item_count..sign_count {
-      _ = send(clerk, "POST", "/signs", json.encode(numbered_sign(number)))
-    }
+    for number in item_count..sign_count { _ = built.record(clerk, numbered_sign(number)) }
   })
 
-  items =
-    List.filled_by(item_count, number => json.object().put("make", numbered_sign(number)).finish())
-  body = `{"title":"Highway","items":[` + items.join(",") + "]}"
-  order = json.decode<Placed>(send(clerk, "POST", "/orders", body).body)
+  made = List.filled_by(item_count, numbered_sign)
+  order = place_order(clerk, made: made)
   timed("check", () => {
     if clerk.get_json<Report>("/orders/{order.id}/problems").problem_count != 0 {
       panic("good signs have problems")
@@ -82,7 +78,7 @@ fn main() {
   })
 
   // The same signs again, to compare one call with all of those.
-  built.approve_share(official, json.decode<Placed>(send(clerk, "POST", "/orders", body).body).id)
+  built.approve_share(official, place_order(clerk, made: made).id)
 
   timed("release", () => { _ = send(clerk, "POST", "/orders/{order.id}/release", "") })
 
@@ -100,5 +96,5 @@ fn main() {
   }
 
   if clerk.get_json<RoadMap>("/map") != highway() { panic("the map is lost") }
-  if exec.stop(server, :term, 10s) is not :exited(0) { panic("the server didn't stop cleanly") }
+  built.stop(server)
 }
