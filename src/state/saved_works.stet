@@ -58,19 +58,23 @@ fn State.change_since(self, works: Works, baseline: Baseline) -> MapChange? {
     return if was_on_map { :junction_left(junction) } else { :junction_came(junction) }
   }
 
-  for name, _ in works.roads {
-    if @roads.get(name) != baseline.roads.get(name) { return :other }
+  if @has_roads_and_places_of(works, baseline) { none } else { :other }
+}
+
+fn State.has_roads_and_places_of(self, works: Works, baseline: Baseline) -> Bool {
+  claim if result {
+    every name: Name {
+      not works.names_road(name) or @roads.row(name) == baseline.roads.get(name)
+    }
   }
 
-  for name in works.close {
-    if @roads.get(name) != baseline.roads.get(name) { return :other }
+  claim if result {
+    every place, _ in works.places { @places.row(place) == baseline.places.get(place) }
   }
 
-  for place, _ in works.places {
-    if @places.get(place) != baseline.places.get(place) { return :other }
-  }
-
-  none
+  works.roads.all((name, _) => @roads.get(name) == baseline.roads.get(name))
+    and works.close.all(name => @roads.get(name) == baseline.roads.get(name))
+    and works.places.all((place, _) => @places.get(place) == baseline.places.get(place))
 }
 
 fn outdated(change: MapChange) -> error.Error {
