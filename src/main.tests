@@ -10,8 +10,9 @@ import ./shop { People, reject, with_server }
 import ./state { Official }
 import ./works { Works }
 
-// Makes one person in each role, and sends a working request to each route.
-fn set_up(name: Str) -> Customer {
+// Makes one person in each role, and sends a working request to each route. If `leaves_sign` is
+// false, no sign is standing at the end.
+fn set_up(name: Str, leaves_sign: Bool) -> Customer {
   people = People {
     clerk: shop.appoint("{name}-clerk", :clerk),
     elm: shop.appoint("{name}-elm", :official(Official { township: "Elm" })),
@@ -24,7 +25,7 @@ fn set_up(name: Str) -> Customer {
   worn = people.record(county.sign("de>e", "Fenwick", :ahead, 2))
   expect people.release(people.approved_by(people.oak, [], [worn])).status() == 201
 
-  mistaken = people.record(county.sign("bc>b", "Ashby", :ahead, 1))
+  recorded = people.record(county.sign("bc>b", "Ashby", :ahead, 1))
   draft = people.place_order([second_turn])
   _ = people.add_sign(draft, first_turn)
   _ = clerk.put(draft.items[0], json.encode(county.sign("de>e", "Millbrook", :left, 1.25)))
@@ -41,8 +42,7 @@ fn set_up(name: Str) -> Customer {
   expect shop.approve_share(people.oak, people.place_order([first_turn, second_turn])).status()
     == 200
 
-  // A sign that's left standing would hold up most of the maps that these tests try.
-  expect clerk.delete("/signs/{mistaken}").status() == 204
+  if not leaves_sign { expect clerk.delete("/signs/{recorded}").status() == 204 }
 
   stranger = shop.sign_up("{name}-stranger")
   Customer {
@@ -62,7 +62,7 @@ const decisions = "/orders/:order_id/approval "
 
 test "each route refuses the roles that it isn't for" with scenarios {
   set_time_limit(10m)
-  access_test.run(with_server, set_up, [:shared("/*")])
+  access_test.run(with_server, name => set_up(name, leaves_sign: false), [:shared("/*")])
 }
 
 test "someone without a role can't tell that there's an order or a sign" with scenarios {
@@ -84,5 +84,8 @@ test "someone without a role can't tell that there's an order or a sign" with sc
 
 test "no sequence of requests breaks a rule or panics" (seed: request_search.Seed) with scenarios {
   set_time_limit(20m)
-  request_search.run(with_server, seed, set_up)
+
+  // A standing sign holds up most of the maps that the search tries, which makes it twice as slow.
+  // So only 4 of the 128 seeds start with one.
+  request_search.run(with_server, seed, name => set_up(name, leaves_sign: seed % 32 == 0))
 }
