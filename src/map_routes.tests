@@ -1,4 +1,3 @@
-import tasks
 import server/scenarios
 import ./county
 import ./shop { refusal, with_shop }

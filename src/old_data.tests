@@ -1,5 +1,6 @@
-// The folder old_data/ is what the build of commit b5715f3 saved, less its padding. It has the
-// village with Lakeside, and two open orders:
+// The folder old_data/ is what the build of commit b5715f3 saved, less its padding. Keep it as
+// it is, since no later build writes that layout. It has the village with Lakeside, and two open
+// orders:
 // - One has works that add the lane. It was given the signs at the church, at the store and to
 //   Lakeside, and then the last of those was dropped.
 // - The other only makes the sign to Lakeside.

@@ -9,8 +9,8 @@ import server/http
 const body_label = "reply body"
 
 data Body<T> { error: Text, message: Text, details: format.Flat<T> }
-
 Body<T: Json> is Json
+
 data NoDetails is Json {}
 
 // The client also gets each field of `details`.

@@ -1,5 +1,5 @@
-// A slow, plain version of carrying and of works, written from the rules in README.md. It works on
-// whole maps, and calls none of the code that it's compared with.
+// A slow, plain version of carrying and of works, written from README.md's sections on carried
+// signs and on works. It uses whole maps, and calls none of the code that it's compared with.
 import random
 import ./audit { Problem }
 import ./model { World }

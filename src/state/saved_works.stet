@@ -61,6 +61,7 @@ fn State.change_since(self, works: Works, baseline: Baseline) -> MapChange? {
   if @has_roads_and_places_of(works, baseline) { none } else { :other }
 }
 
+// `invariants.is_at_baseline` checks this, so the two share no code.
 fn State.has_roads_and_places_of(self, works: Works, baseline: Baseline) -> Bool {
   claim if result {
     every name: Name {
