@@ -30,7 +30,7 @@ These are the ones that neither SPEC.md nor README.md gives.
 ### Signs and trips
 - Straight on is the road exactly opposite. Where just two roads meet, it's the other one, however it bends.
 - A sign's distance is counted from its junction, along the way that the signs lead, which needn't be the shortest.
-- Existing signs are recorded even if they're wrong, and drivers obey them like any other.
+- Existing signs are recorded even if they're wrong, and drivers obey them like any other. One that names a place that the map lacks is listed under /problems. A clerk needs nobody's agreement to delete a record.
 - Several signs can share a position if they name different places.
 - A warning has a name for each line whose place the map lacks, even if two are the same.
 - A released sign counts as standing at once, and a removed one as gone. Installation isn't tracked.
